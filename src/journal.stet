@@ -1,0 +1,91 @@
+// What a device keeps on its disk, which is all that survives a crash. Each method is one atomic
+// write, and it's done before any message that depends on it is sent.
+import ./report { NodeId, Report, Stamp }
+
+pub type Journal {
+  pub readonly owner: NodeId,
+  pub readonly clock: Stamp,
+  pub readonly held: List<List<Report>>,  // For each author, its first reports, with no gaps.
+  pub readonly released: List<Size>,      // For each author, how many of those are in the log.
+  pub readonly log: List<Report>,
+}
+  claim @owner < @held.size and @released.size == @held.size
+  claim every author in 0..@held.size { @released[author] <= @held[author].size }
+
+  // Each report is in its own place, and the clock has reached its stamp.
+  claim every author in 0..@held.size {
+    every number, report in @held[author] {
+      report.author == author and report.number == number and 1 <= report.stamp <= @clock
+    }
+  }
+
+pub fn Journal.new(owner: NodeId, node_count: Size) -> Journal {
+  require owner < node_count
+
+  Journal {
+    owner,
+    clock: 0,
+    held: List.filled(node_count, List<Report>()),
+    released: List.filled(node_count, Size(0)),
+    log: [],
+  }
+}
+
+// Advances the clock for an event, and returns the event's stamp.
+pub fn Journal.tick(edit self) -> Stamp {
+  claim result == @clock == old @clock + 1
+
+  @clock += 1
+  @clock
+}
+
+// Advances the clock past a stamp that was received.
+pub fn Journal.witness(edit self, stamp: Stamp) {
+  claim @clock > old @clock and @clock > stamp
+
+  @clock = max(@clock, stamp) + 1
+}
+
+pub fn Journal.file(edit self, text: Str) -> Report {
+  claim result.text == text and result.author == @owner and result.stamp > old @clock
+  claim @held[@owner] == old @held[@owner] + [result]
+
+  stamp = @tick()
+  report = Report { author: @owner, number: @held[@owner].size, stamp, text }
+  @held[@owner].push(report)
+  report
+}
+
+// Saves another device's report if it's that device's next one. A repeat is ignored, and so is a
+// report that follows a gap, since its author will send it again.
+pub fn Journal.accept(edit self, report: Report) {
+  require report.author < @held.size, report.author != @owner, 1 <= report.stamp <= @clock
+
+  if report.number == @held[report.author].size { @held[report.author].push(report) }
+}
+
+// Returns the author's first report that's held here and isn't in the log yet.
+pub fn Journal.first_unreleased(self, author: NodeId) -> read Report? {
+  @held[author].get(@released[author])
+}
+
+// Returns the earliest report that's held here and isn't in the log yet.
+pub fn Journal.next_in_line(self) -> Report? {
+  var earliest: Report? = none
+  for author in 0..@held.size {
+    report = @first_unreleased(author) else continue
+    if earliest is some(other) and other.precedes(report) { continue }
+    earliest = report
+  }
+
+  earliest
+}
+
+// Adds the author's first unreleased report to the log. The log and the count change in the same
+// write, so a crash can't make a report be released twice.
+pub fn Journal.release(edit self, author: NodeId) {
+  require author < @held.size, @released[author] < @held[author].size
+
+  @log.push(@held[author][@released[author]])
+  @released[author] += 1
+}

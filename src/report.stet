@@ -1,0 +1,28 @@
+// An incident report, and the one order in which every device releases them.
+
+// A device's position among all the devices, sorted by name. So comparing ids compares names.
+pub type NodeId = Size
+
+// A Lamport time.
+pub type Stamp = Int where it >= 0
+
+pub data Report {
+  author: NodeId,
+  number: Size,  // How many reports the author had filed before this one. It reveals a gap.
+  stamp: Stamp,
+  text: Text,
+}
+
+pub fn Report.precedes(self, other: Report) -> Bool {
+  claim result == (@stamp < other.stamp or (@stamp == other.stamp and @author < other.author))
+
+  (@stamp, @author) < (other.stamp, other.author)
+}
+
+test "the stamp decides the order, and the author breaks a tie" {
+  first = Report { author: 1, number: 0, stamp: 4, text: "goal" }
+  second = Report { author: 0, number: 1, stamp: 5, text: "foul" }
+  third = Report { author: 1, number: 1, stamp: 5, text: "corner" }
+  expect first.precedes(second) and second.precedes(third)
+  expect not third.precedes(second) and not second.precedes(first) and not first.precedes(first)
+}
