@@ -1,0 +1,121 @@
+// The rules that each device follows. A node uses no clock, disk or network of its own. Its caller
+// tells it what has happened, and then asks what it can release and what it has to send.
+import ./journal { Journal }
+import ./report { NodeId, Report, Stamp }
+
+// A longer backlog goes in several messages, so a resend costs the same however long a silence is.
+const max_reports_per_message = 32
+
+// "At this stamp, my disk held this many reports by each author." The sender's own count is how
+// many it had filed, which tells the receiver whether any are still on their way.
+pub data Acknowledgment { stamp: Stamp, counts: List<Size> }
+
+pub data Message {
+  from: NodeId,
+  to: NodeId,
+  acknowledgment: Acknowledgment,
+  reports: List<Report>,  // The sender's first reports that the receiver hasn't acknowledged.
+  wants_reply: Bool,
+}
+
+// Why a peer keeps a report from being released.
+pub type Obstacle = not_acknowledged | reports_on_their_way
+
+// The message that a peer is due. A question is an update that asks for one in return.
+type Due = nothing | update | question
+
+pub type Node {
+  pub readonly journal: Journal,
+  pub readonly latest: List<Acknowledgment>,  // For each peer, the one with the highest stamp.
+  due: List<Due>,
+}
+  claim @latest.size == @journal.held.size and @due.size == @journal.held.size
+  claim every acknowledgment in @latest { acknowledgment.counts.size == @journal.held.size }
+
+pub fn Node.new(id: NodeId, node_count: Size) -> Node {
+  silence = Acknowledgment { stamp: 0, counts: List.filled(node_count, Size(0)) }
+  Node {
+    journal: Journal(id, node_count),
+    latest: List.filled(node_count, silence),
+    due: List.filled(node_count, Due.nothing),
+  }
+}
+
+pub fn Node.file(edit self, text: Str) -> ignorable Report {
+  @update_everyone()
+  @journal.file(text)
+}
+
+// Takes in a message, which may be late, out of order or a repeat.
+pub fn Node.receive(edit self, message: Message) {
+  require message.to == @journal.owner, message.from != @journal.owner
+  require message.acknowledgment.counts.size == @latest.size
+
+  peer = message.from
+  held_before = @journal.held[peer].size
+  @journal.witness(message.acknowledgment.stamp)
+  for report in message.reports { @journal.accept(report) }
+  if message.acknowledgment.stamp > @latest[peer].stamp { @latest[peer] = message.acknowledgment }
+
+  // Only news or a question is answered. Otherwise two nodes could answer each other forever.
+  if message.wants_reply { @update(peer) }
+  if @journal.held[peer].size > held_before {
+    @update_everyone()
+    if @is_missing_reports_of(peer) { @due[peer] = :question }
+  }
+}
+
+// Returns the next message to send, or none once every peer has had what it's due.
+pub fn Node.next_message(edit self) -> Message? {
+  peer = try @due.find_where(due => due != :nothing)
+  wants_reply = replace(edit @due[peer], :nothing) == :question
+  stamp = @journal.tick()
+  own = @journal.owner
+  Message {
+    from: own,
+    to: peer,
+    acknowledgment: Acknowledgment { stamp, counts: @journal.held.map(reports => reports.size) },
+    reports: @journal.held[own][@latest[peer].counts[own]..].first_items(max_reports_per_message),
+    wants_reply,
+  }
+}
+
+// Releases the next report in line, unless a peer is holding it up.
+pub fn Node.release_next(edit self) -> Report? {
+  report = try @journal.next_in_line()
+  for peer in 0..@latest.size {
+    if @obstacle(peer, report) is not none { return none }
+  }
+
+  @journal.release(report.author)
+  report
+}
+
+// Returns why this peer holds up the next report in line, or none if it doesn't.
+pub fn Node.obstacle(self, peer: NodeId, next: Report) -> Obstacle? {
+  if peer == @journal.owner { return none }
+  latest = @latest[peer]
+  if latest.stamp <= next.stamp or latest.counts[next.author] <= next.number {
+    return :not_acknowledged
+  }
+
+  // What the peer files after its acknowledgment has a higher stamp still. What it filed before
+  // may be earlier than `next`, unless it follows a report that's already waiting in line here.
+  if @is_missing_reports_of(peer) and @journal.first_unreleased(peer) is none {
+    return :reports_on_their_way
+  }
+
+  none
+}
+
+fn Node.is_missing_reports_of(self, peer: NodeId) -> Bool {
+  @journal.held[peer].size < @latest[peer].counts[peer]
+}
+
+fn Node.update(edit self, peer: NodeId) {
+  if peer != @journal.owner and @due[peer] == :nothing { @due[peer] = :update }
+}
+
+fn Node.update_everyone(edit self) {
+  for peer in 0..@due.size { @update(peer) }
+}

@@ -1,0 +1,84 @@
+fn Node.drain(edit self) -> List<Message> {
+  var messages = List<Message>()
+  while @next_message() is some(message) { messages.push(message) }
+  messages
+}
+
+// Sends all that's due, and loses every message but the one for this peer.
+fn Node.message_for(edit self, peer: NodeId) -> Message {
+  messages = @drain()
+  messages.first_where(message => message.to == peer) else panic("no message is due")
+}
+
+fn Node.release_all(edit self) -> List<Text> {
+  var texts = List<Text>()
+  while @release_next() is some(report) { texts.push(report.text) }
+  texts
+}
+
+test "a device with no peers releases at once" {
+  var ann = Node(0, 1)
+  ann.file("foul")
+  expect ann.release_all() == ["foul"] and ann.drain() == []
+}
+
+test "a report waits for every other device's acknowledgment" {
+  var ann = Node(0, 3), bob = Node(1, 3), cy = Node(2, 3)
+  report = ann.file("foul")
+  sent = ann.drain()
+  bob.receive(sent[0])
+  cy.receive(sent[1])
+
+  ann.receive(bob.message_for(0))
+  expect ann.release_all() == []
+  expect ann.obstacle(1, report) == none and ann.obstacle(2, report) == :not_acknowledged
+
+  ann.receive(cy.message_for(0))
+  expect ann.release_all() == ["foul"]
+}
+
+test "a higher stamp from a device that hasn't got the report isn't an acknowledgment" {
+  var ann = Node(0, 2), bob = Node(1, 2)
+  report = ann.file("foul")
+  bob.file("goal")
+  ann.receive(bob.message_for(0))
+  expect ann.latest[1].stamp > report.stamp and ann.release_all() == []
+}
+
+test "equal stamps are released in order of name on both devices" {
+  var ann = Node(0, 2), bob = Node(1, 2)
+  expect bob.file("bob's").stamp == ann.file("ann's").stamp
+  ann.receive(bob.message_for(0))
+  bob.receive(ann.message_for(1))
+  ann.receive(bob.message_for(0))
+  expect ann.release_all() == ["ann's", "bob's"] and bob.release_all() == ["ann's", "bob's"]
+}
+
+test "an acknowledged report waits for earlier ones that didn't fit in a message" {
+  var ann = Node(0, 2), bob = Node(1, 2)
+  for _ in 0..40 { bob.file("early") }
+  first_batch = bob.message_for(0)
+  ann.receive(first_batch)
+  late = ann.file("late")
+  bob.receive(ann.message_for(1))
+
+  rest = bob.message_for(0)
+  ann.receive(Message { ..rest, reports: [] })
+  expect ann.release_all().size == 32 and ann.obstacle(1, late) == :reports_on_their_way
+
+  ann.receive(rest)
+  expect ann.release_all() == List<Text>.filled(8, "early") + ["late"]
+}
+
+test "a repeated or overtaken message changes nothing, and isn't answered" {
+  var ann = Node(0, 2), bob = Node(1, 2)
+  ann.file("foul")
+  older = ann.message_for(1)
+  ann.file("goal")
+  newer = ann.message_for(1)
+  bob.receive(newer)
+  _ = bob.drain()
+
+  for message in [newer, older] { bob.receive(message) }
+  expect bob.release_all() == ["foul", "goal"] and bob.drain() == []
+}
