@@ -32,10 +32,15 @@ pub type Node {
   claim @latest.size == @journal.held.size and @due.size == @journal.held.size
   claim every acknowledgment in @latest { acknowledgment.counts.size == @journal.held.size }
 
-pub fn Node.new(id: NodeId, node_count: Size) -> Node {
+// Starts a node from its disk, which is all that it has after a crash. It no longer knows what its
+// peers have acknowledged, and finds out by asking them when it next resends.
+pub fn Node.new(take journal: Journal) -> Node {
+  claim result.journal == old journal
+
+  node_count = journal.held.size
   silence = Acknowledgment { stamp: 0, counts: List.filled(node_count, Size(0)) }
   Node {
-    journal: Journal(id, node_count),
+    journal,
     latest: List.filled(node_count, silence),
     due: List.filled(node_count, Due.nothing),
   }
@@ -65,6 +70,19 @@ pub fn Node.receive(edit self, message: Message) {
   }
 }
 
+// Asks again each peer that holds up the log, or hasn't acknowledged all of this node's reports.
+// Call it at intervals for as long as a report is waiting. A node never gives up on a peer.
+pub fn Node.resend(edit self) {
+  next = @journal.next_in_line() else return
+  filed = @journal.held[@journal.owner].size
+  for peer in 0..@due.size {
+    if peer == @journal.owner { continue }
+    if @obstacle(peer, next) is not none or @delivered_count(peer) < filed {
+      @due[peer] = :question
+    }
+  }
+}
+
 // Returns the next message to send, or none once every peer has had what it's due.
 pub fn Node.next_message(edit self) -> Message? {
   peer = try @due.find_where(due => due != :nothing)
@@ -75,7 +93,7 @@ pub fn Node.next_message(edit self) -> Message? {
     from: own,
     to: peer,
     acknowledgment: Acknowledgment { stamp, counts: @journal.held.map(reports => reports.size) },
-    reports: @journal.held[own][@latest[peer].counts[own]..].first_items(max_reports_per_message),
+    reports: @journal.held[own][@delivered_count(peer)..].first_items(max_reports_per_message),
     wants_reply,
   }
 }
@@ -106,6 +124,12 @@ pub fn Node.obstacle(self, peer: NodeId, next: Report) -> Obstacle? {
   }
 
   none
+}
+
+// Returns how many of this node's reports the peer is known to hold. It holds all that were
+// released, even if a crash has wiped out its acknowledgment.
+fn Node.delivered_count(self, peer: NodeId) -> Size {
+  max(@latest[peer].counts[@journal.owner], @journal.released[@journal.owner])
 }
 
 fn Node.is_missing_reports_of(self, peer: NodeId) -> Bool {

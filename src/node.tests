@@ -17,13 +17,13 @@ fn Node.release_all(edit self) -> List<Text> {
 }
 
 test "a device with no peers releases at once" {
-  var ann = Node(0, 1)
+  var ann = Node(Journal(0, 1))
   ann.file("foul")
   expect ann.release_all() == ["foul"] and ann.drain() == []
 }
 
 test "a report waits for every other device's acknowledgment" {
-  var ann = Node(0, 3), bob = Node(1, 3), cy = Node(2, 3)
+  var ann = Node(Journal(0, 3)), bob = Node(Journal(1, 3)), cy = Node(Journal(2, 3))
   report = ann.file("foul")
   sent = ann.drain()
   bob.receive(sent[0])
@@ -38,7 +38,7 @@ test "a report waits for every other device's acknowledgment" {
 }
 
 test "a higher stamp from a device that hasn't got the report isn't an acknowledgment" {
-  var ann = Node(0, 2), bob = Node(1, 2)
+  var ann = Node(Journal(0, 2)), bob = Node(Journal(1, 2))
   report = ann.file("foul")
   bob.file("goal")
   ann.receive(bob.message_for(0))
@@ -46,7 +46,7 @@ test "a higher stamp from a device that hasn't got the report isn't an acknowled
 }
 
 test "equal stamps are released in order of name on both devices" {
-  var ann = Node(0, 2), bob = Node(1, 2)
+  var ann = Node(Journal(0, 2)), bob = Node(Journal(1, 2))
   expect bob.file("bob's").stamp == ann.file("ann's").stamp
   ann.receive(bob.message_for(0))
   bob.receive(ann.message_for(1))
@@ -55,7 +55,7 @@ test "equal stamps are released in order of name on both devices" {
 }
 
 test "an acknowledged report waits for earlier ones that didn't fit in a message" {
-  var ann = Node(0, 2), bob = Node(1, 2)
+  var ann = Node(Journal(0, 2)), bob = Node(Journal(1, 2))
   for _ in 0..40 { bob.file("early") }
   first_batch = bob.message_for(0)
   ann.receive(first_batch)
@@ -71,7 +71,7 @@ test "an acknowledged report waits for earlier ones that didn't fit in a message
 }
 
 test "a repeated or overtaken message changes nothing, and isn't answered" {
-  var ann = Node(0, 2), bob = Node(1, 2)
+  var ann = Node(Journal(0, 2)), bob = Node(Journal(1, 2))
   ann.file("foul")
   older = ann.message_for(1)
   ann.file("goal")
@@ -81,4 +81,65 @@ test "a repeated or overtaken message changes nothing, and isn't answered" {
 
   for message in [newer, older] { bob.receive(message) }
   expect bob.release_all() == ["foul", "goal"] and bob.drain() == []
+}
+
+test "a lost report is sent again, and so is a lost acknowledgment" {
+  var ann = Node(Journal(0, 2)), bob = Node(Journal(1, 2))
+  ann.file("foul")
+  _ = ann.drain()
+
+  ann.resend()
+  bob.receive(ann.message_for(1))
+  _ = bob.drain()
+
+  ann.resend()
+  bob.receive(ann.message_for(1))
+  ann.receive(bob.message_for(0))
+  expect ann.release_all() == ["foul"] and bob.release_all() == ["foul"]
+
+  ann.resend()
+  expect ann.drain() == []
+}
+
+test "only the silent device is asked again, for as long as it takes" {
+  var ann = Node(Journal(0, 3)), bob = Node(Journal(1, 3))
+  ann.file("foul")
+  bob.receive(ann.message_for(1))
+  ann.receive(bob.message_for(0))
+
+  for _ in 0..1000 {
+    ann.resend()
+    expect ann.drain().map(message => message.to) == [2] and ann.release_all() == []
+  }
+}
+
+test "a restarted device releases nothing twice, and reuses no stamp" {
+  var ann = Node(Journal(0, 2)), bob = Node(Journal(1, 2))
+  ann.file("foul")
+  old_message = ann.message_for(1)
+  bob.receive(old_message)
+  old_reply = bob.message_for(0)
+  ann.receive(old_reply)
+  expect ann.release_all() == ["foul"] and bob.release_all() == ["foul"]
+
+  ann = Node(ann.journal)
+  bob = Node(bob.journal)
+  bob.receive(old_message)
+  expect bob.release_all() == []
+
+  goal = ann.file("goal")
+  expect goal.stamp > old_reply.acknowledgment.stamp and ann.message_for(1).reports == [goal]
+}
+
+test "a restarted device asks again for the acknowledgments that it forgot" {
+  var ann = Node(Journal(0, 2)), bob = Node(Journal(1, 2))
+  ann.file("foul")
+  bob.receive(ann.message_for(1))
+
+  bob = Node(bob.journal)
+  expect bob.release_all() == []
+  bob.resend()
+  ann.receive(bob.message_for(0))
+  bob.receive(ann.message_for(1))
+  expect ann.release_all() == ["foul"] and bob.release_all() == ["foul"]
 }
