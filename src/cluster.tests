@@ -1,0 +1,71 @@
+import random
+
+// Checks the logs against a plain model: a list of every report that was filed, in sorted order.
+type Trial { cluster: Cluster, filed: List<Report> = [], seen: List<List<Report>> }
+
+fn Trial.new(node_count: Size) -> Trial {
+  Trial { cluster: Cluster(node_count), seen: List.filled(node_count, List<Report>()) }
+}
+
+fn Trial.agreed_order(self) -> List<Report> {
+  @filed.sorted_by(report => (report.stamp, report.author))
+}
+
+fn Trial.release(edit self, id: NodeId) -> Bool {
+  report = @cluster.release_next(id) else return false
+  expect @agreed_order()[@seen[id].size] == report
+  expect @cluster.nodes.all(node => node.journal.held[report.author].has(report))
+  @seen[id].push(report)
+  true
+}
+
+// Takes any step at all. It picks packets at random, so some stay in flight for a very long time.
+fn Trial.take_random_step(edit self, edit rng: random.Rng) {
+  id = Size(rng.below(@cluster.nodes.size))
+  packet = rng.choice(@cluster.in_flight.keys())
+  match (rng.below(100), packet) {
+    (0..=2, _) => @filed.push(@cluster.file(id, "report {@filed.size}"))
+    (3..=4, _) => @cluster.crash(id)
+    (5..=9, _) => @cluster.resend(id)
+    (10..=14, some(chosen)) => _ = @cluster.repeat(chosen)
+    (15..=19, some(chosen)) => @cluster.lose(chosen)
+    (20..=49, some(chosen)) => @cluster.deliver(chosen)
+    (50..=69, _) => _ = @release(id)
+    else => _ = @cluster.send_next(id)
+  }
+}
+
+// Has every node resend, and then delivers messages until none has anything more to say.
+fn Trial.run_calm_round(edit self) {
+  for id in 0..@seen.size { @cluster.resend(id) }
+  loop {
+    for id in 0..@seen.size {
+      while @release(id) {}
+      while @cluster.send_next(id) is not none {}
+    }
+
+    if @cluster.in_flight.is_empty() { return }
+    for packet in @cluster.in_flight.keys() { @cluster.deliver(packet) }
+  }
+}
+
+type NodeCount = Int where 1 <= it <= 5
+type Backlog = Int where 0 <= it <= 80
+
+test "after any mix of faults, a calm network brings every log to the agreed order" (
+  seed: u32,
+  node_count: NodeCount,
+  backlog: Backlog,
+) {
+  var rng = random.new(seed), trial = Trial(node_count)
+  for _ in 0..backlog {
+    trial.filed.push(trial.cluster.file(node_count - 1, "backlog"))
+  }
+
+  for _ in 0..600 { trial.take_random_step(edit rng) }
+  for _ in 0..4 { trial.run_calm_round() }
+
+  for id, node in trial.cluster.nodes {
+    expect trial.seen[id] == trial.agreed_order() and node.journal.log == trial.seen[id]
+  }
+}
