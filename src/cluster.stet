@@ -25,7 +25,10 @@ pub fn Cluster.release_next(edit self, id: NodeId) -> Report? { @nodes[id].relea
 pub fn Cluster.resend(edit self, id: NodeId) { @nodes[id].resend() }
 
 // Wipes out all that the node knows, apart from its disk.
-pub fn Cluster.crash(edit self, id: NodeId) { @nodes[id] = Node(@nodes[id].journal) }
+pub fn Cluster.crash(edit self, id: NodeId) {
+  edit node = @nodes[id]
+  node = Node(node.journal)
+}
 
 // Puts the node's next message in flight, if it has one to send.
 pub fn Cluster.send_next(edit self, id: NodeId) -> PacketId? {

@@ -19,6 +19,40 @@ pub type Journal {
     }
   }
 
+  // The owner's stamps rise with each report.
+  claim every later in 0..@held[@owner].size {
+    every earlier in 0..later { @held[@owner][earlier].stamp < @held[@owner][later].stamp }
+  }
+
+  // The log has just the reports that are counted as released.
+  claim every report in @log {
+    holds(@held, report) and report.number < @released[report.author]
+  }
+
+  claim every author in 0..@held.size {
+    every number in 0..@released[author] { @log.has(@held[author][number]) }
+  }
+
+pub spec fn holds(held: [List<Report>], report: Report) -> Bool {
+  report.author < held.size
+    and report.number < held[report.author].size
+    and held[report.author][report.number] == report
+}
+
+// The reports that the owner has filed.
+pub spec fn Journal.filed(self) -> [Report] { @held[@owner] }
+
+// Nothing on the earlier disk has been lost, and what was filed since has a stamp beyond its clock.
+pub spec fn Journal.grew_from(self, earlier: Journal) -> Bool {
+  @owner == earlier.owner
+    and @held.size == earlier.held.size
+    and @clock >= earlier.clock
+    and (every author in 0..@held.size { earlier.held[author].is_prefix_of(@held[author]) })
+    and every number in earlier.filed().size..@filed().size {
+      @filed()[number].stamp > earlier.clock
+    }
+}
+
 pub fn Journal.new(owner: NodeId, node_count: Size) -> Journal {
   require owner < node_count
 
@@ -69,10 +103,28 @@ pub fn Journal.first_unreleased(self, author: NodeId) -> read Report? {
   @held[author].get(@released[author])
 }
 
+// Of the first unreleased reports of this many authors, `earliest` is the one that comes first.
+pub spec fn Journal.is_earliest_among(self, author_count: Int, earliest: Report?) -> Bool {
+  report = earliest
+    else return every author in 0..author_count { @released[author] == @held[author].size }
+
+  holds(@held, report)
+    and report.number == @released[report.author]
+    and every author in 0..author_count {
+      if author != report.author and @released[author] < @held[author].size {
+        report.precedes(@held[author][@released[author]])
+      }
+    }
+}
+
 // Returns the earliest report that's held here and isn't in the log yet.
 pub fn Journal.next_in_line(self) -> Report? {
+  claim @is_earliest_among(@held.size, result)
+
   var earliest: Report? = none
   for author in 0..@held.size {
+    invariant @is_earliest_among(author, earliest)
+
     report = @first_unreleased(author) else continue
     if earliest is some(other) and other.precedes(report) { continue }
     earliest = report

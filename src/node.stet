@@ -1,6 +1,6 @@
 // The rules that each device follows. A node uses no clock, disk or network of its own. Its caller
 // tells it what has happened, and then asks what it can release and what it has to send.
-import ./journal { Journal }
+import ./journal { Journal, holds }
 import ./report { NodeId, Report, Stamp }
 
 // A longer backlog goes in several messages, so a resend costs the same however long a silence is.
@@ -10,12 +10,28 @@ const max_reports_per_message = 32
 // many it had filed, which tells the receiver whether any are still on their way.
 pub data Acknowledgment { stamp: Stamp, counts: List<Size> }
 
+// The acknowledgment is true of its sender's disk. It stays true as that disk grows.
+pub spec fn Acknowledgment.is_true_of(self, sender: Journal) -> Bool {
+  @counts.size == sender.held.size
+    and @stamp <= sender.clock
+    and (every author in 0..@counts.size { @counts[author] <= sender.held[author].size })
+    and every number in @counts[sender.owner]..sender.filed().size {
+      sender.filed()[number].stamp > @stamp
+    }
+}
+
 pub data Message {
   from: NodeId,
   to: NodeId,
   acknowledgment: Acknowledgment,
   reports: List<Report>,  // The sender's first reports that the receiver hasn't acknowledged.
   wants_reply: Bool,
+}
+
+pub spec fn Message.is_true_of(self, sender: Journal) -> Bool {
+  @from == sender.owner
+    and @acknowledgment.is_true_of(sender)
+    and every report in @reports { report.author == @from and holds(sender.held, report) }
 }
 
 // Why a peer keeps a report from being released.
@@ -36,6 +52,9 @@ pub type Node {
 // peers have acknowledged, and finds out by asking them when it next resends.
 pub fn Node.new(take journal: Journal) -> Node {
   claim result.journal == old journal
+  claim every acknowledgment in result.latest {
+    acknowledgment.stamp == 0 and every count in acknowledgment.counts { count == 0 }
+  }
 
   node_count = journal.held.size
   silence = Acknowledgment { stamp: 0, counts: List.filled(node_count, Size(0)) }
@@ -46,7 +65,20 @@ pub fn Node.new(take journal: Journal) -> Node {
   }
 }
 
+// The disk has only grown, and the log is as it was.
+pub spec fn Node.kept_log_of(self, earlier: Node) -> Bool {
+  @journal.grew_from(earlier.journal)
+    and @journal.log == earlier.journal.log
+    and @journal.released == earlier.journal.released
+}
+
 pub fn Node.file(edit self, text: Str) -> ignorable Report {
+  claim @kept_log_of(old self) and @latest == old @latest
+  claim result.text == text and @journal.filed() == (old @journal).filed() + [result]
+  claim every author in 0..@latest.size {
+    if author != @journal.owner { @journal.held[author] == old @journal.held[author] }
+  }
+
   @update_everyone()
   @journal.file(text)
 }
@@ -55,6 +87,19 @@ pub fn Node.file(edit self, text: Str) -> ignorable Report {
 pub fn Node.receive(edit self, message: Message) {
   require message.to == @journal.owner, message.from != @journal.owner
   require message.acknowledgment.counts.size == @latest.size
+  proved require every report in message.reports { report.author == message.from }
+  claim @kept_log_of(old self) and @journal.clock > message.acknowledgment.stamp
+  claim every peer in 0..@latest.size {
+    @latest[peer] == old @latest[peer]
+      or (peer == message.from and @latest[peer] == message.acknowledgment)
+  }
+
+  // All that's new on the disk came in the message.
+  claim every author in 0..@latest.size {
+    every number in (old @journal.held[author].size)..@journal.held[author].size {
+      author == message.from and message.reports.has(@journal.held[author][number])
+    }
+  }
 
   peer = message.from
   held_before = @journal.held[peer].size
@@ -73,6 +118,8 @@ pub fn Node.receive(edit self, message: Message) {
 // Asks again each peer that holds up the log, or hasn't acknowledged all of this node's reports.
 // Call it at intervals for as long as a report is waiting. A node never gives up on a peer.
 pub fn Node.resend(edit self) {
+  claim @journal == old @journal and @latest == old @latest
+
   next = @journal.next_in_line() else return
   filed = @journal.held[@journal.owner].size
   for peer in 0..@due.size {
@@ -85,6 +132,9 @@ pub fn Node.resend(edit self) {
 
 // Returns the next message to send, or none once every peer has had what it's due.
 pub fn Node.next_message(edit self) -> Message? {
+  claim @kept_log_of(old self) and @journal.held == old @journal.held and @latest == old @latest
+  claim if result is some(message) { message.is_true_of(@journal) }
+
   peer = try @due.find_where(due => due != :nothing)
   wants_reply = replace(edit @due[peer], :nothing) == :question
   stamp = @journal.tick()
@@ -98,8 +148,38 @@ pub fn Node.next_message(edit self) -> Message? {
   }
 }
 
+// Every other node has acknowledged the report with a higher stamp, and nothing that it had filed
+// by then can still arrive ahead of the report.
+pub spec fn Node.may_release(self, report: Report) -> Bool {
+  every peer, latest in @latest {
+    if peer != @journal.owner {
+      latest.stamp > report.stamp
+        and latest.counts[report.author] > report.number
+        and (latest.counts[peer] <= @journal.held[peer].size
+          or @journal.released[peer] < @journal.held[peer].size)
+    }
+  }
+}
+
 // Releases the next report in line, unless a peer is holding it up.
 pub fn Node.release_next(edit self) -> Report? {
+  claim @latest == old @latest and @journal.owner == old @journal.owner
+  claim @journal.held == old @journal.held and @journal.clock == old @journal.clock
+  claim if result is some(report) {
+    (old @journal).is_earliest_among(@latest.size, report)
+      and (old self).may_release(report)
+      and @journal.log == old @journal.log + [report]
+      and @journal.released
+        == (old @journal.released).with_item_at(report.author, report.number + 1)
+  } else {
+    @journal == old @journal
+  }
+
+  // It waits only when it has to.
+  claim if (old @journal).next_in_line() is some(next) and (old self).may_release(next) {
+    result == next
+  }
+
   report = try @journal.next_in_line()
   for peer in 0..@latest.size {
     if @obstacle(peer, report) is not none { return none }
