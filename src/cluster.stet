@@ -1,6 +1,9 @@
 // All the devices, and the messages between them. Its methods are everything that can happen to
 // them, and a caller may use them in any order, so the caller plays the network and the power.
-import ./journal { Journal }
+// What's claimed here therefore holds whatever is lost, delayed, repeated or crashed.
+part proofs/cluster
+
+import ./journal { Journal, holds }
 import ./node { Message, Node }
 import ./report { NodeId, Report }
 
@@ -12,27 +15,75 @@ pub type Cluster {
   pub readonly in_flight: Map<PacketId, Message>,
   next_packet: PacketId,
 }
+  claim are_consistent(@nodes)
+  claim every _, message in @in_flight { is_genuine(message, @nodes) }
+
+  // A released report is never reordered or dropped: a log only ever grows at its end.
+  claim every method {
+    @nodes.size == old @nodes.size
+      and every id in 0..@nodes.size { (old self).log(id).is_prefix_of(@log(id)) }
+  }
+
+pub spec fn Cluster.log(self, id: Int) -> [Report] { @nodes[id].journal.log }
+pub spec fn Cluster.filed_by(self, id: Int) -> [Report] { @nodes[id].journal.filed() }
+
+pub spec fn Cluster.has_same_filings_as(self, earlier: Cluster) -> Bool {
+  @nodes.size == earlier.nodes.size
+    and every id in 0..@nodes.size { @filed_by(id) == earlier.filed_by(id) }
+}
 
 pub fn Cluster.new(node_count: Size) -> Cluster {
+  claim result.nodes.size == node_count
+  claim every id in 0..node_count { result.filed_by(id).size == 0 }
+
   nodes = List.filled_by(node_count, id => Node(Journal(id, node_count)))
   Cluster { nodes, in_flight: Map(), next_packet: 0 }
 }
 
-pub fn Cluster.file(edit self, id: NodeId, text: Str) -> ignorable Report { @nodes[id].file(text) }
+pub fn Cluster.file(edit self, id: NodeId, text: Str) -> ignorable Report {
+  claim result.text == text and @filed_by(id) == (old self).filed_by(id) + [result]
+  claim every other in 0..@nodes.size {
+    if other != id { @filed_by(other) == (old self).filed_by(other) }
+  }
 
-pub fn Cluster.release_next(edit self, id: NodeId) -> Report? { @nodes[id].release_next() }
+  report = @nodes[id].file(text)
+  proof step_keeps_consistency(old @nodes, @nodes, id)
+  report
+}
 
-pub fn Cluster.resend(edit self, id: NodeId) { @nodes[id].resend() }
+pub fn Cluster.release_next(edit self, id: NodeId) -> Report? {
+  claim @has_same_filings_as(old self)
+  claim @log(id) == (old self).log(id) + if result is some(report) { [report] } else { [] }
+
+  released = @nodes[id].release_next()
+  proof if released is some(report) { release_keeps_consistency(old @nodes, @nodes, id, report) }
+  proof if released is none { step_keeps_consistency(old @nodes, @nodes, id) }
+  released
+}
+
+pub fn Cluster.resend(edit self, id: NodeId) {
+  claim @has_same_filings_as(old self)
+
+  @nodes[id].resend()
+  proof step_keeps_consistency(old @nodes, @nodes, id)
+}
 
 // Wipes out all that the node knows, apart from its disk.
 pub fn Cluster.crash(edit self, id: NodeId) {
+  claim @has_same_filings_as(old self)
+
   edit node = @nodes[id]
   node = Node(node.journal)
+  proof step_keeps_consistency(old @nodes, @nodes, id)
 }
 
 // Puts the node's next message in flight, if it has one to send.
 pub fn Cluster.send_next(edit self, id: NodeId) -> PacketId? {
-  message = try @nodes[id].next_message()
+  claim @has_same_filings_as(old self)
+
+  next = @nodes[id].next_message()
+  proof step_keeps_consistency(old @nodes, @nodes, id)
+  message = try next
   @next_packet += 1
   @in_flight[@next_packet] = message
   @next_packet
@@ -40,6 +91,8 @@ pub fn Cluster.send_next(edit self, id: NodeId) -> PacketId? {
 
 // Puts another copy of a message in flight.
 pub fn Cluster.repeat(edit self, packet: PacketId) -> PacketId {
+  claim @has_same_filings_as(old self)
+
   message = @in_flight.get(packet) else panic("the packet isn't in flight")
   @next_packet += 1
   @in_flight[@next_packet] = message
@@ -47,10 +100,15 @@ pub fn Cluster.repeat(edit self, packet: PacketId) -> PacketId {
 }
 
 pub fn Cluster.lose(edit self, packet: PacketId) {
+  claim @has_same_filings_as(old self)
+
   _ = @in_flight.swap_remove(packet) else panic("the packet isn't in flight")
 }
 
 pub fn Cluster.deliver(edit self, packet: PacketId) {
+  claim @has_same_filings_as(old self)
+
   message = @in_flight.swap_remove(packet) else panic("the packet isn't in flight")
   @nodes[message.to].receive(message)
+  proof step_keeps_consistency(old @nodes, @nodes, message.to)
 }
