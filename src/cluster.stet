@@ -1,7 +1,7 @@
 // All the devices, and the messages between them. Its methods are everything that can happen to
 // them, and a caller may use them in any order, so the caller plays the network and the power.
 // What's claimed here therefore holds whatever is lost, delayed, repeated or crashed.
-part proofs/cluster
+part guarantees, proofs/cluster
 
 import ./journal { Journal, holds }
 import ./node { Message, Node }

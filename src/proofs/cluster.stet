@@ -123,3 +123,20 @@ proof fn release_keeps_consistency(before: [Node], after: [Node], id: Size, repo
     release_rule_is_enough(before[id], report, before[peer].journal)
   }
 }
+
+// Where two logs first differ, the one with the later report would have skipped the earlier one.
+proof fn logs_agree_up_to(cluster: Cluster, a: NodeId, b: NodeId, size: Int) {
+  require a < cluster.nodes.size, b < cluster.nodes.size
+  require 0 <= size <= min(cluster.log(a).size, cluster.log(b).size)
+  claim every at in 0..size { cluster.log(a)[at] == cluster.log(b)[at] }
+
+  if size == 0 { return }
+  logs_agree_up_to(cluster, a, b, size - 1)
+  in_a = cluster.log(a)[size - 1]
+  in_b = cluster.log(b)[size - 1]
+  log_has_only_what_was_filed(cluster, a, in_a)
+  log_has_only_what_was_filed(cluster, b, in_b)
+  log_skips_nothing(cluster, a, in_a, in_b)
+  log_skips_nothing(cluster, b, in_b, in_a)
+  prove is_in_order(cluster.log(a)) and is_in_order(cluster.log(b))
+}
