@@ -1,0 +1,91 @@
+// Reads the script of a match: which devices there are, and what happens to them and when.
+import ./match_time
+import ./report { NodeId }
+
+pub type Action = report(Text) | crash | restart | disconnect | reconnect
+pub data Cue { at: Duration, device: NodeId, action: Action }
+
+pub type Script {
+  pub readonly names: List<Text>,  // Indexed by NodeId.
+  pub readonly cues: List<Cue>,    // In order of time, and then of line.
+}
+  // Reports with equal stamps are ordered by id, which is only right if ids follow names.
+  claim every id in 1..@names.size { @names[id - 1] < @names[id] }
+
+pub table Problem | message: Str {
+  unprintable     | "the line has a control character"
+  no_devices      | "expected `devices` and at least one name"
+  repeated_name   | "two devices have the same name"
+  bad_time        | "expected a time such as 12:05 or 12:05.250"
+  unknown_device  | "expected the name of one of the devices"
+  unknown_action  | "expected report, crash, restart, disconnect or reconnect"
+  empty_report    | "the report has no text"
+  extra_text      | "only a report takes text"
+}
+
+pub data BadLine { line_number: Int, problem: Problem }
+
+pub fn parse(text: Str) -> Script {
+  var names = List<Text>(), cues = List<Cue>()
+  for index, raw_line in text.trim_prefix("\u{FEFF}").lines() {
+    line = raw_line.replace("\t", " ").trim()
+    if line.is_empty() or line.starts_with("#") { continue }
+    {
+      if line.chars.any(c => c.is_unsafe_to_print()) { fail Problem.unprintable }
+      if names.is_empty() { names = parse_names(line) } else { cues.push(parse_cue(line, names)) }
+    } catch problem {
+      fail BadLine { line_number: index + 1, problem }
+    }
+  }
+
+  if names.is_empty() { fail BadLine { line_number: 1, problem: :no_devices } }
+  cues.sort_by(cue => cue.at)
+  Script { names, cues }
+}
+
+fn parse_names(line: Str) -> List<Text> {
+  claim if succeeds {
+    every id in 1..result.size { result[id - 1] < result[id] }
+  }
+
+  (keyword, rest) = first_word(line)
+  if keyword != "devices" or rest.is_empty() { fail Problem.no_devices }
+  names = rest.words().map(name => copy name).sorted()
+  for id in 1..names.size {
+    if names[id - 1] >= names[id] { fail Problem.repeated_name }
+  }
+
+  names
+}
+
+fn parse_cue(line: Str, names: [Text]) -> Cue {
+  (time, after_time) = first_word(line)
+  (name, after_name) = first_word(after_time)
+  (verb, text) = first_word(after_name)
+  Cue {
+    at: match_time.parse(time) else fail Problem.bad_time,
+    device: names.find_where(each_name => each_name == name) else fail Problem.unknown_device,
+    action: parse_action(verb, text),
+  }
+}
+
+fn parse_action(verb: Str, text: Str) -> Action {
+  action: Action = match verb {
+    "report" if text.is_empty() => fail Problem.empty_report
+    "report" => return :report(text)
+    "crash" => :crash
+    "restart" => :restart
+    "disconnect" => :disconnect
+    "reconnect" => :reconnect
+    else => fail Problem.unknown_action
+  }
+
+  if not text.is_empty() { fail Problem.extra_text }
+  action
+}
+
+// Returns the first word, and what follows it.
+fn first_word(text: Str) -> (Str, Str) {
+  (word, rest) = text.cut(' ')
+  (word, (rest else "").trim_start())
+}

@@ -1,0 +1,44 @@
+test "names are sorted, and cues are put in order of time" {
+  script = parse("""
+    # A comment, and then a blank line.
+
+    devices referee fourth Video
+    2:00    fourth   crash
+    1:00.5\treferee  report  Foul by #7,  à la Zidane
+    2:00    fourth   restart
+    0:00    Video    disconnect
+    90:00   Video    reconnect
+    """)
+
+  expect script.names == ["Video", "fourth", "referee"]
+  expect script.cues == [
+    Cue { at: 0s, device: 0, action: :disconnect },
+    Cue { at: 60500ms, device: 2, action: :report("Foul by #7,  à la Zidane") },
+    Cue { at: 2m, device: 1, action: :crash },
+    Cue { at: 2m, device: 1, action: :restart },
+    Cue { at: 90m, device: 0, action: :reconnect },
+  ]
+}
+
+test "a file from a Windows editor is read" {
+  expect parse("\u{FEFF}devices ann\r\n0:01 ann crash\r\n").cues.size == 1
+}
+
+fn refusal(text: Str) -> (Int, Problem)? {
+  _ = parse(text) catch bad { return (bad.line_number, bad.problem) }
+  none
+}
+
+test refusal {
+  "devices ann"                           => none
+  ""                                      => (1, :no_devices)
+  "\ndevices"                             => (2, :no_devices)
+  "0:01 ann crash"                        => (1, :no_devices)
+  "devices ann bob ann"                   => (1, :repeated_name)
+  "devices ann\nsoon ann crash"           => (2, :bad_time)
+  "devices ann\n0:01 bob crash"           => (2, :unknown_device)
+  "devices ann\n0:01 ann"                 => (2, :unknown_action)
+  "devices ann\n0:01 ann report "         => (2, :empty_report)
+  "devices ann\n0:01 ann crash now"       => (2, :extra_text)
+  "devices ann\n0:01 ann report \u{1B}[m" => (2, :unprintable)
+}
