@@ -1,0 +1,196 @@
+// Plays a script on a cluster, in simulated time. This decides only when things happen. What a node
+// does about them is in node.stet, and nothing here can reach a node except through the Cluster.
+import ./cluster { Cluster, PacketId }
+import ./faults { Faults }
+import ./node { Message }
+import ./report { NodeId, Report }
+import ./script { Cue, Script }
+
+const resend_interval = 500ms
+
+// A device that crashed at random comes back by itself. One that's off waits for the script.
+pub type Power = on | rebooting(until: Duration) | off
+
+pub data Device {
+  power: Power = :on,
+  is_connected: Bool = true,
+  notebook: List<Text> = [],  // What the official has to file once the device is running again.
+  is_timer_set: Bool = false,
+}
+
+pub type Happening =
+  | filed(Report)
+  | noted(Text)
+  | released(position: Size, Report)
+  | crashed
+  | restarted
+  | disconnected
+  | reconnected
+  | sent(Message, copies: Size)
+  | received(Message)
+  | missed(Message)
+
+pub data Entry { at: Duration, device: NodeId, happening: Happening }
+
+type Event = cue(Cue) | arrival(PacketId) | timer(NodeId) | reboot(NodeId)
+
+// Events at the same time happen in the order that they were scheduled.
+data Scheduled { at: Duration, serial: Int, event: Event }
+
+fn is_sooner(a: Scheduled, b: Scheduled) -> Bool { (a.at, a.serial) < (b.at, b.serial) }
+
+pub type Simulation {
+  pub readonly cluster: Cluster,
+  pub readonly devices: List<Device>,
+  pub readonly now: Duration = 0s,
+  deadline: Duration,
+  faults: Faults,
+  agenda: Heap<Scheduled> = Heap(),
+  scheduled_count: Int = 0,
+  entries: List<Entry> = [],
+}
+
+// A node would wait forever for a silent peer, so the run is cut off `overtime` after its last cue.
+pub fn Simulation.new(script: Script, take faults: Faults, overtime: Duration) -> Simulation {
+  var simulation = Simulation {
+    cluster: Cluster(script.names.size),
+    devices: List.filled(script.names.size, Device {}),
+    deadline: (script.cues.last()?.at else 0s) + overtime,
+    faults,
+  }
+
+  for cue in script.cues { simulation.schedule(cue.at, :cue(cue)) }
+  simulation
+}
+
+// Plays the next event, and returns what happened in it. Returns none once the run is over.
+pub fn Simulation.step(edit self) -> List<Entry>? {
+  next = try @agenda.pop(is_sooner)
+  if next.at >= @deadline {
+    @now = @deadline
+    return none
+  }
+
+  @now = next.at
+  match next.event {
+    :cue(cue) => @play(cue)
+    :arrival(packet) => @arrive(packet)
+    :timer(id) => @ring_timer(id)
+    :reboot(id) => if @devices[id].power == :rebooting(@now) { @restart(id) }
+  }
+
+  replace(edit @entries, [])
+}
+
+fn Simulation.play(edit self, cue: Cue) {
+  id = cue.device
+  match cue.action {
+    :report(text) => @file(id, text)
+    :crash => @crash(id, :off)
+    :restart => {
+      @crash(id, :off)
+      @restart(id)
+    }
+    :disconnect => {
+      @devices[id].is_connected = false
+      @record(id, :disconnected)
+    }
+    :reconnect => {
+      @devices[id].is_connected = true
+      @record(id, :reconnected)
+    }
+  }
+}
+
+fn Simulation.file(edit self, id: NodeId, text: Str) {
+  if @devices[id].power == :on {
+    report = @cluster.file(id, text)
+    @record(id, :filed(report))
+    @run_node(id)
+  } else {
+    @devices[id].notebook.push(text)
+    @record(id, :noted(text))
+  }
+}
+
+fn Simulation.arrive(edit self, packet: PacketId) {
+  message = @cluster.in_flight.get(packet) else panic("each packet arrives once")
+  id = message.to
+  if @is_silent(id) {
+    @record(id, :missed(message))
+    @cluster.lose(packet)
+    return
+  }
+
+  @record(id, :received(message))
+  @cluster.deliver(packet)
+
+  // A random crash strikes at an awkward moment: the message is saved, but not yet answered.
+  if @faults.crash_downtime() is some(downtime) {
+    @crash(id, :rebooting(@now + downtime))
+    @schedule(@now + downtime, :reboot(id))
+  } else {
+    @run_node(id)
+  }
+}
+
+fn Simulation.ring_timer(edit self, id: NodeId) {
+  @devices[id].is_timer_set = false
+  if @devices[id].power != :on { return }
+  @cluster.resend(id)
+  @run_node(id)
+}
+
+fn Simulation.crash(edit self, id: NodeId, power: Power) {
+  if @devices[id].power == :on {
+    @cluster.crash(id)
+    @record(id, :crashed)
+  }
+
+  @devices[id].power = power
+}
+
+fn Simulation.restart(edit self, id: NodeId) {
+  @devices[id].power = :on
+  @record(id, :restarted)
+  @cluster.resend(id)
+  @run_node(id)
+  for text in replace(edit @devices[id].notebook, []) { @file(id, text) }
+}
+
+// Lets a node release and send all that it can, and keeps its timer going while a report waits.
+fn Simulation.run_node(edit self, id: NodeId) {
+  while @cluster.release_next(id) is some(report) {
+    @record(id, :released(@cluster.nodes[id].journal.log.size, report))
+  }
+
+  while @cluster.send_next(id) is some(packet) { @transmit(id, packet) }
+  if not @devices[id].is_timer_set and @cluster.nodes[id].journal.next_in_line() is not none {
+    @devices[id].is_timer_set = true
+    @schedule(@now + resend_interval, :timer(id))
+  }
+}
+
+fn Simulation.transmit(edit self, sender: NodeId, packet: PacketId) {
+  delays: List<Duration> = if @devices[sender].is_connected { @faults.message_delays() } else { [] }
+  message = @cluster.in_flight.get(packet) else panic("the packet was just sent")
+  @record(sender, :sent(message, delays.size))
+  if delays.is_empty() { @cluster.lose(packet) }
+  for index, delay in delays {
+    arriving = if index == 0 { packet } else { @cluster.repeat(packet) }
+    @schedule(@now + delay, :arrival(arriving))
+  }
+}
+
+pub fn Simulation.is_silent(self, id: NodeId) -> Bool {
+  @devices[id].power != :on or not @devices[id].is_connected
+}
+
+fn Simulation.schedule(edit self, at: Duration, take event: Event) {
+  @scheduled_count += 1
+  @agenda.push(Scheduled { at, serial: @scheduled_count, event }, is_sooner)
+}
+
+fn Simulation.record(edit self, device: NodeId, take happening: Happening) {
+  @entries.push(Entry { at: @now, device, happening })
+}

@@ -1,0 +1,92 @@
+import ./faults { Conditions }
+
+const calm = Conditions { loss: 0.0, repeat: 0.0, delay: 1ms, crash: 0.0, downtime: 1ms }
+const stormy = Conditions { loss: 40.0, repeat: 30.0, delay: 2s, crash: 5.0, downtime: 3s }
+
+data Run { simulation: Simulation, entries: List<Entry> }
+
+fn Run.new(text: Str, conditions: Conditions = calm, seed: u64 = 1) -> Run {
+  var simulation = Simulation(script.parse(text), Faults(conditions, seed), 10m)
+  var entries = List<Entry>()
+  while simulation.step() is some(more) { entries.append(more) }
+  Run { simulation, entries }
+}
+
+// What the device was seen to release, which doesn't rely on what its journal says.
+fn Run.released_by(self, id: NodeId) -> List<Report> {
+  @entries.filter_map(entry => match entry.happening {
+    :released(_, report) if entry.device == id => some(report)
+    else => none
+  })
+}
+
+fn Run.texts_released_by(self, id: NodeId) -> List<Text> {
+  @released_by(id).map(report => report.text)
+}
+
+test "reports with equal stamps go by name, and not by who filed first" {
+  run = Run("devices zed ann\n0:01 zed report zed's\n0:01 ann report ann's")
+  expect run.texts_released_by(each(0, 1)) == ["ann's", "zed's"]
+}
+
+test "every log waits for a silent device, and moves when it's back" {
+  (leave, come_back) = each(("crash", "restart"), ("disconnect", "reconnect"))
+  run = Run("devices ann bob cy\n0:00 cy {leave}\n0:01 ann report foul\n45:00 cy {come_back}")
+  times = run.entries.filter(entry => entry.happening is :released(_, _)).map(entry => entry.at)
+  expect times.size == 3 and times.all(at => 45m < at < 45m + 1s)
+}
+
+test "a device that never comes back stops the log for good" {
+  run = Run("devices ann bob\n0:01 ann report foul\n0:05 bob crash\n0:09 ann report goal")
+  expect run.texts_released_by(each(0, 1)) == ["foul"] and run.simulation.now == 10m + 9s
+}
+
+test "a report made while a device is down is filed when it restarts" {
+  run = Run("devices ann bob\n0:00 ann crash\n0:01 ann report foul\n0:09 ann restart")
+  expect run.entries.any(entry => entry.at == 9s and entry.happening is :filed(_))
+  expect run.texts_released_by(each(0, 1)) == ["foul"]
+}
+
+test "a random reboot doesn't bring back a device that the script has since crashed" {
+  fragile = Conditions { ..calm, crash: 100.0, downtime: 1m }
+  run = Run("devices ann bob\n0:00 ann report foul\n0:00.002 bob crash", fragile)
+  expect run.entries.filter(entry => entry.happening is :crashed | :restarted)
+    == [Entry { at: 1ms, device: 1, happening: :crashed }]
+}
+
+type Official = ann | bob | cy | di
+type Verb = report | crash | restart | disconnect | reconnect
+data Line { tenths: u8, official: Official, verb: Verb, reports_too: Bool }
+
+// Writes a script in which every device is back by 00:30.
+fn script_of(lines: [Line]) -> Text {
+  var text = "devices ann bob cy di\n"
+  for index, line in lines {
+    start = "0:{(line.tenths / 10).zero_pad(2)}.{line.tenths % 10} {line.official.name}"
+    if line.verb == :report or line.reports_too { text.add("{start} report number {index}\n") }
+    if line.verb != :report { text.add("{start} {line.verb.name}\n") }
+  }
+
+  for official in Official.all {
+    text.add("0:30 {official.name} restart\n0:30 {official.name} reconnect\n")
+  }
+
+  text
+}
+
+test "in any match, each device releases every report once, in the agreed order, and goes quiet" (
+  lines: List<Line>,
+  seed: u64,
+  is_stormy: Bool,
+) {
+  run = Run(script_of(lines), if is_stormy { stormy } else { calm }, seed)
+  filed = run.entries.filter_map(entry => match entry.happening {
+    :filed(report) => some(report)
+    else => none
+  })
+
+  expect filed.size == lines.count(line => line.verb == :report or line.reports_too)
+  agreed = filed.sorted_by(report => (report.stamp, Official.all[report.author].name))
+  for id in 0..4 { expect run.released_by(id) == agreed }
+  expect run.simulation.now < 10m and run.simulation.cluster.in_flight.is_empty()
+}
