@@ -2,11 +2,16 @@
 // does about them is in node.stet, and nothing here can reach a node except through the Cluster.
 import ./cluster { Cluster, PacketId }
 import ./faults { Faults }
+import ./holdup { Holdup, Status }
 import ./node { Message }
 import ./report { NodeId, Report }
 import ./script { Cue, Script }
 
 const resend_interval = 500ms
+
+// A holdup has to last this long to be announced, so that a device that has only just come back,
+// or has lost one message, isn't blamed.
+const resends_before_announcing = 4
 
 // A device that crashed at random comes back by itself. One that's off waits for the script.
 pub type Power = on | rebooting(until: Duration) | off
@@ -16,12 +21,19 @@ pub data Device {
   is_connected: Bool = true,
   notebook: List<Text> = [],  // What the official has to file once the device is running again.
   is_timer_set: Bool = false,
+  holdup: Holdup? = none,   // As it was at the last resend.
+  holdup_resends: Int = 0,  // How many resends in a row have found that same holdup.
+}
+
+pub fn Device.status(self) -> Status {
+  if @power != :on { :down } else if @is_connected { :running } else { :disconnected }
 }
 
 pub type Happening =
   | filed(Report)
   | noted(Text)
   | released(position: Size, Report)
+  | waiting(Holdup)
   | crashed
   | restarted
   | disconnected
@@ -116,7 +128,7 @@ fn Simulation.file(edit self, id: NodeId, text: Str) {
 fn Simulation.arrive(edit self, packet: PacketId) {
   message = @cluster.in_flight.get(packet) else panic("each packet arrives once")
   id = message.to
-  if @is_silent(id) {
+  if @devices[id].status() != :running {
     @record(id, :missed(message))
     @cluster.lose(packet)
     return
@@ -139,6 +151,19 @@ fn Simulation.ring_timer(edit self, id: NodeId) {
   if @devices[id].power != :on { return }
   @cluster.resend(id)
   @run_node(id)
+  @announce_wait(id)
+}
+
+fn Simulation.announce_wait(edit self, id: NodeId) {
+  current = @holdup_of(id) else return
+  edit device = @devices[id]
+  device.holdup_resends = if device.holdup == current { device.holdup_resends + 1 } else { 1 }
+  device.holdup = current
+  if device.holdup_resends == resends_before_announcing { @record(id, :waiting(current)) }
+}
+
+pub fn Simulation.holdup_of(self, id: NodeId) -> Holdup? {
+  holdup.find(@cluster.nodes, @devices.map(device => device.status()), id)
 }
 
 fn Simulation.crash(edit self, id: NodeId, power: Power) {
@@ -180,10 +205,6 @@ fn Simulation.transmit(edit self, sender: NodeId, packet: PacketId) {
     arriving = if index == 0 { packet } else { @cluster.repeat(packet) }
     @schedule(@now + delay, :arrival(arriving))
   }
-}
-
-pub fn Simulation.is_silent(self, id: NodeId) -> Bool {
-  @devices[id].power != :on or not @devices[id].is_connected
 }
 
 fn Simulation.schedule(edit self, at: Duration, take event: Event) {

@@ -54,6 +54,25 @@ test "a random reboot doesn't bring back a device that the script has since cras
     == [Entry { at: 1ms, device: 1, happening: :crashed }]
 }
 
+test "each cause of a wait is announced once, when it has lasted about 2 seconds" {
+  run = Run("""
+    devices ann bob
+    0:00 ann report no wait
+    0:10 bob crash
+    0:20 ann report a long wait
+    0:30 bob disconnect
+    0:40.2 bob restart
+    0:50 bob reconnect
+    """)
+
+  waits = run.entries.filter_map(entry => match entry.happening {
+    :waiting(wait) => some((entry.at, entry.device, wait.culprits))
+    else => none
+  })
+
+  expect waits == [(22s, 0, [(1, :down)]), (42s, 0, [(1, :disconnected)])]
+}
+
 type Official = ann | bob | cy | di
 type Verb = report | crash | restart | disconnect | reconnect
 data Line { tenths: u8, official: Official, verb: Verb, reports_too: Bool }
