@@ -1,12 +1,14 @@
 // officials [OPTIONS] SCRIPT
 //
-// Plays a match on a simulated cluster of officials' devices, and shows what they release.
+// Plays a match on a simulated cluster of officials' devices, and shows what they release. Exits
+// with 0 if every report was released everywhere, 1 if any is still waiting, and 2 for bad input.
 import cli
 import io
 import system
 import ./faults { Conditions, Faults, Percent, Span }
 import ./script { Script }
 import ./simulation { Simulation }
+import ./summary { Tally }
 import ./timeline { Detail }
 
 // Plays a match script on devices that release their reports in one agreed order.
@@ -41,15 +43,19 @@ fn play(match_script: Script, options: Options) -> u8 {
   Options { loss, repeat, delay, crash, downtime, .. } = options
   conditions = Conditions { loss, repeat, delay, crash, downtime }
   var run = Simulation(match_script, Faults(conditions, options.seed), options.overtime)
+  var tally = Tally()
   while run.step() is some(entries) {
     for entry in entries {
+      tally.add(entry.happening)
       if timeline.is_shown(entry.happening, options.show) {
         Console.print(timeline.line(entry, match_script.names))
       }
     }
   }
 
-  0
+  if options.show != :summary { Console.print("") }
+  Console.print(summary.describe(run, tally, match_script.names))
+  if summary.is_complete(run) { 0 } else { 1 }
 }
 
 fn main() -> u8 {

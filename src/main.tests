@@ -79,3 +79,63 @@ test "a bad script or option is refused" with scenarios {
     }
   })
 }
+
+test "a finished match ends with the agreed log" with scenarios {
+  input = "devices bob ann\n0:01 bob report Goal\n0:01 ann report Foul"
+  with_tool(() => {
+    expect run_command("- {calm} --show summary", input: input) == CommandResult {
+      stdout: """
+        The run ended at 00:01.500.
+        Messages: 4 sent, 0 lost, 0 repeated. Crashes: 0.
+
+        #  stamp  author  released by  report
+        1      1  ann     2 of 2       Foul
+        2      1  bob     2 of 2       Goal
+
+        Every device released the same 2 reports.
+
+        """,
+    }
+  })
+}
+
+test "an unfinished match ends with what's waiting and for whom, and exits with 1" with scenarios {
+  // Bob crashes just before Ann's acknowledgment reaches him.
+  input = """
+    devices ann bob
+    0:01     bob report Foul
+    0:01.002 bob crash
+    0:02     ann report Goal
+    0:03     bob report Corner
+    """
+
+  with_tool(() => {
+    expect run_command("- {calm} --show summary --overtime 1s", input: input) == CommandResult {
+      exit_code: 1,
+      stdout: """
+        The run ended at 00:04.000.
+        Messages: 6 sent, 0 lost, 0 repeated. Crashes: 1.
+
+        #  stamp  author  released by  report
+        1      1  bob     1 of 2       Foul
+        -      5  ann     nobody       Goal
+        -      -  bob     not filed    Corner
+
+        ann  released 1  waits for bob (down): 5/ann isn't acknowledged by bob
+        bob  released 0  is down
+
+        Held up by bob (down).
+
+        """,
+    }
+  })
+}
+
+test "the sample matches end as the README says" (seed: u8) with scenarios {
+  with_tool(() => {
+    finished = run_command("derby --seed {seed}")
+    expect finished.exit_code == 0 and finished.stdout.ends_with("the same 6 reports.\n")
+    stuck = run_command("abandoned --seed {seed} --overtime 1m")
+    expect stuck.exit_code == 1 and stuck.stdout.ends_with("Held up by video (down).\n")
+  })
+}

@@ -1,0 +1,108 @@
+// How a run ended: the agreed log, what's still waiting, and who is holding it up.
+import unicode
+import ./match_time
+import ./report { NodeId, Report }
+import ./simulation { Happening, Simulation }
+import ./timeline
+
+// Counts the faults in a run, so that a reader can see what the rules were up against.
+pub type Tally { sent: Int = 0, lost: Int = 0, repeated: Int = 0, crashes: Int = 0 }
+
+pub fn Tally.new() -> Tally { Tally {} }
+
+pub fn Tally.add(edit self, happening: Happening) {
+  if happening is :crashed { @crashes += 1 }
+  if happening is :sent(_, copies) {
+    @sent += 1
+    if copies == 0 { @lost += 1 }
+    if copies > 1 { @repeated += 1 }
+  }
+}
+
+// Returns true if every device has released every report that any official made.
+pub fn is_complete(run: Simulation) -> Bool {
+  filed = filed_count(run)
+  run.devices.all(device => device.notebook.is_empty())
+    and run.cluster.nodes.all(node => node.journal.log.size == filed)
+}
+
+pub fn describe(run: Simulation, tally: Tally, names: [Text]) -> Text {
+  var text = "The run ended at {match_time.format(run.now)}.\n"
+  text.add("Messages: {tally.sent} sent, {tally.lost} lost, {tally.repeated} repeated. ")
+  text.add("Crashes: {tally.crashes}.\n\n")
+  rows = report_rows(run, names)
+  if not rows.is_empty() {
+    heading: List<Text> = ["#", "stamp", "author", "released by", "report"]
+    text.add("{unicode.format_table([heading] + rows, [:right, :right])}\n")
+  }
+
+  if is_complete(run) {
+    text.add("Every device released the same {filed_count(run).with_noun("report", "reports")}.")
+  } else {
+    states = List.filled_by(names.size, id => device_row(run, id, names))
+    text.add("{unicode.format_table(states, [])}\n")
+    blamed = culprits(run).map(id => timeline.describe_culprit(names[id], run.devices[id].status()))
+    text.add("Held up by {blamed.join(", ")}.")
+  }
+
+  text
+}
+
+// Returns the devices that keep a log waiting, including a silent one that's behind with its own.
+pub fn culprits(run: Simulation) -> List<NodeId> {
+  filed = filed_count(run)
+  var blamed = Set<NodeId>()
+  for id, device in run.devices {
+    is_behind = run.cluster.nodes[id].journal.log.size < filed or not device.notebook.is_empty()
+    if is_behind and device.status() != :running { blamed.add(id) }
+    if device.power == :on and run.holdup_of(id) is some(holdup) {
+      for (culprit, _) in holdup.culprits { blamed.add(culprit) }
+    }
+  }
+
+  blamed.keys().sorted()
+}
+
+fn filed_count(run: Simulation) -> Int {
+  run.cluster.nodes.sum(node => node.journal.held[node.journal.owner].size)
+}
+
+// Lists the released reports, then those that wait, and then those that were never filed. The
+// longest log stands for them all, since the others are proved to be the start of it.
+fn report_rows(run: Simulation, names: [Text]) -> List<List<Text>> {
+  nodes = run.cluster.nodes
+  leader = nodes.max_by(node => node.journal.log.size) else panic("a script has a device")
+  var rows = List<List<Text>>(), waiting = List<Report>()
+  for index, report in leader.journal.log {
+    count = nodes.count(node => node.journal.log.size > index)
+    rows.push(report_row("{index + 1}", report, "{count} of {nodes.size}", names))
+  }
+
+  for id, node in nodes {
+    waiting.extend(node.journal.held[id][leader.journal.released[id]..])
+  }
+
+  waiting.sort_with((a, b) => a.precedes(b))
+  for report in waiting { rows.push(report_row("-", report, "nobody", names)) }
+
+  for id, device in run.devices {
+    for text in device.notebook { rows.push(["-", "-", names[id], "not filed", text]) }
+  }
+
+  rows
+}
+
+fn report_row(position: Str, report: Report, released_by: Str, names: [Text]) -> List<Text> {
+  [position, "{report.stamp}", names[report.author], released_by, report.text]
+}
+
+fn device_row(run: Simulation, id: NodeId, names: [Text]) -> List<Text> {
+  device = run.devices[id]
+  state = if device.power == :on and run.holdup_of(id) is some(holdup) {
+    timeline.describe_holdup(holdup, names)
+  } else {
+    "is {device.status().name}"
+  }
+
+  [names[id], "released {run.cluster.nodes[id].journal.log.size}", state]
+}
