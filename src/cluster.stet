@@ -57,7 +57,6 @@ pub fn Cluster.release_next(edit self, id: NodeId) -> Report? {
 
   released = @nodes[id].release_next()
   proof if released is some(report) { release_keeps_consistency(old @nodes, @nodes, id, report) }
-  proof if released is none { step_keeps_consistency(old @nodes, @nodes, id) }
   released
 }
 
@@ -65,7 +64,6 @@ pub fn Cluster.resend(edit self, id: NodeId) {
   claim @has_same_filings_as(old self)
 
   @nodes[id].resend()
-  proof step_keeps_consistency(old @nodes, @nodes, id)
 }
 
 // Wipes out all that the node knows, apart from its disk.
@@ -74,7 +72,6 @@ pub fn Cluster.crash(edit self, id: NodeId) {
 
   edit node = @nodes[id]
   node = Node(node.journal)
-  proof step_keeps_consistency(old @nodes, @nodes, id)
 }
 
 // Puts the node's next message in flight, if it has one to send.
@@ -82,7 +79,6 @@ pub fn Cluster.send_next(edit self, id: NodeId) -> PacketId? {
   claim @has_same_filings_as(old self)
 
   next = @nodes[id].next_message()
-  proof step_keeps_consistency(old @nodes, @nodes, id)
   message = try next
   @next_packet += 1
   @in_flight[@next_packet] = message

@@ -24,16 +24,11 @@ pub proof fn log_skips_nothing(cluster: Cluster, id: NodeId, released: Report, f
   require id < cluster.nodes.size, cluster.log(id).has(released)
   require filed.author < cluster.nodes.size, cluster.filed_by(filed.author).has(filed)
   claim if not released.precedes(filed) { cluster.log(id).has(filed) }
-
-  prove has_waited_for(cluster.nodes[id].journal, cluster.nodes[filed.author].journal)
-  prove knows_the_truth(cluster.nodes[id], cluster.nodes[filed.author].journal)
 }
 
 pub proof fn log_has_only_what_was_filed(cluster: Cluster, id: NodeId, released: Report) {
   require id < cluster.nodes.size, cluster.log(id).has(released)
   claim released.author < cluster.nodes.size and cluster.filed_by(released.author).has(released)
-
-  prove knows_the_truth(cluster.nodes[id], cluster.nodes[released.author].journal)
 }
 
 // A released report is on every disk. So while any device lacks a report, every log waits for it.
@@ -44,8 +39,6 @@ pub proof fn log_waits_for_everyone(cluster: Cluster, id: NodeId, released: Repo
   prove every peer in 0..cluster.nodes.size {
     holds(cluster.nodes[peer].journal.held, released)
   } by {
-    prove has_waited_for(cluster.nodes[id].journal, cluster.nodes[peer].journal)
     prove knows_the_truth(cluster.nodes[id], cluster.nodes[released.author].journal)
-    prove knows_the_truth(cluster.nodes[peer], cluster.nodes[released.author].journal)
   }
 }

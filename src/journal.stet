@@ -123,8 +123,6 @@ pub fn Journal.next_in_line(self) -> Report? {
 
   var earliest: Report? = none
   for author in 0..@held.size {
-    invariant @is_earliest_among(author, earliest)
-
     report = @first_unreleased(author) else continue
     if earliest is some(other) and other.precedes(report) { continue }
     earliest = report

@@ -56,12 +56,6 @@ spec fn differ_only_at(before: [Node], after: [Node], id: Int) -> Bool {
   }
 }
 
-proof fn growth_keeps_truth(node: Node, before: Journal, after: Journal) {
-  require after.grew_from(before)
-  claim if knows_the_truth(node, before) { knows_the_truth(node, after) }
-  claim if has_waited_for(node.journal, before) { has_waited_for(node.journal, after) }
-}
-
 proof fn growth_keeps_messages(before: [Node], after: [Node], id: Size) {
   require differ_only_at(before, after, id), after[id].journal.grew_from(before[id].journal)
   claim every message: Message {
@@ -83,8 +77,6 @@ proof fn step_keeps_consistency(before: [Node], after: [Node], id: Size) {
   prove every other in 0..after.size {
     knows_the_truth(after[other], after[id].journal)
       and has_waited_for(after[other].journal, after[id].journal)
-  } by {
-    growth_keeps_truth(before[other], before[id].journal, after[id].journal)
   }
 }
 
@@ -115,8 +107,9 @@ proof fn release_keeps_consistency(before: [Node], after: [Node], id: Size, repo
   }
 
   growth_keeps_messages(before, after, id)
+
+  // Each earlier release was ahead of all the author's unreleased reports, and this is one of them.
   prove has_waited_for(before[id].journal, before[report.author].journal)
-  prove knows_the_truth(before[id], before[report.author].journal)
   prove every earlier in before[id].journal.log { earlier.precedes(report) }
   prove is_in_order(after[id].journal.log)
   prove every peer in 0..after.size { has_waited_for(after[id].journal, after[peer].journal) } by {
@@ -134,9 +127,6 @@ proof fn logs_agree_up_to(cluster: Cluster, a: NodeId, b: NodeId, size: Int) {
   logs_agree_up_to(cluster, a, b, size - 1)
   in_a = cluster.log(a)[size - 1]
   in_b = cluster.log(b)[size - 1]
-  log_has_only_what_was_filed(cluster, a, in_a)
-  log_has_only_what_was_filed(cluster, b, in_b)
   log_skips_nothing(cluster, a, in_a, in_b)
   log_skips_nothing(cluster, b, in_b, in_a)
-  prove is_in_order(cluster.log(a)) and is_in_order(cluster.log(b))
 }
