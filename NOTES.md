@@ -16,3 +16,18 @@
 5. A log holds only reports that an official filed, exactly as they were filed.
 6. Once every device is running and messages get through, every filed report is released everywhere.
 7. When a log is waiting, the run says who is holding it up.
+
+## Other rules that a user would notice
+- A report made while its device is down is kept by the official, and filed when the device restarts.
+- A disconnected device keeps running and filing. What it sends is lost, and what arrives is missed.
+- `restart` on a running device crashes it first. `crash` on one that's down keeps it down until the
+  script restarts it, even if it was about to come back from a random crash.
+- A random crash strikes after a message is saved and before it's answered. Its chance is for each
+  message, so a cluster of hundreds needs a lower `--crash` to stay up long enough to finish.
+- Script lines may be in any order of time. Those with the same time happen in the order written.
+- A name is one word. A tab counts as a space, and any other control character is refused. `#` begins
+  a comment only at the start of a line, so a report can mention "#7".
+- A wait is announced once the same cause has lasted for four resends, which is about 2 seconds.
+- If a peer can't acknowledge a report because its silent author never delivered it, the author is
+  blamed. A running peer is blamed only if nothing silent explains its missing answer.
+- The counts after `holds`, in `--show messages`, are for each device in order of name.
