@@ -17,6 +17,7 @@ pub type Cluster {
 }
   claim are_consistent(@nodes)
   claim every _, message in @in_flight { is_genuine(message, @nodes) }
+  claim every packet, _ in @in_flight { packet <= @next_packet }
 
   // A released report is never reordered or dropped: a log only ever grows at its end.
   claim every method {
@@ -27,9 +28,22 @@ pub type Cluster {
 pub spec fn Cluster.log(self, id: Int) -> [Report] { @nodes[id].journal.log }
 pub spec fn Cluster.filed_by(self, id: Int) -> [Report] { @nodes[id].journal.filed() }
 
+pub spec fn differ_only_at(before: [Node], after: [Node], id: Int) -> Bool {
+  0 <= id < before.size and after.size == before.size and every other in 0..before.size {
+    if other != id { after[other] == before[other] }
+  }
+}
+
 pub spec fn Cluster.has_same_filings_as(self, earlier: Cluster) -> Bool {
   @nodes.size == earlier.nodes.size
     and every id in 0..@nodes.size { @filed_by(id) == earlier.filed_by(id) }
+}
+
+// These are the same messages in flight, but for that one packet.
+pub spec fn Cluster.has_same_packets_as(self, earlier: Cluster, except: PacketId) -> Bool {
+  every packet: PacketId {
+    packet == except or @in_flight.get(packet) == earlier.in_flight.get(packet)
+  }
 }
 
 pub fn Cluster.new(node_count: Size) -> Cluster {
@@ -69,6 +83,8 @@ pub fn Cluster.resend(edit self, id: NodeId) {
 // Wipes out all that the node knows, apart from its disk.
 pub fn Cluster.crash(edit self, id: NodeId) {
   claim @has_same_filings_as(old self)
+  claim @nodes[id].journal == old @nodes[id].journal and @nodes[id].has_only_its_disk()
+  claim differ_only_at(old @nodes, @nodes, id) and @in_flight == old @in_flight
 
   edit node = @nodes[id]
   node = Node(node.journal)
@@ -77,6 +93,13 @@ pub fn Cluster.crash(edit self, id: NodeId) {
 // Puts the node's next message in flight, if it has one to send.
 pub fn Cluster.send_next(edit self, id: NodeId) -> PacketId? {
   claim @has_same_filings_as(old self)
+  claim if result is some(packet) {
+    not (old @in_flight).has(packet)
+      and @in_flight.get(packet)?.from == id
+      and @has_same_packets_as(old self, except: packet)
+  } else {
+    @in_flight == old @in_flight
+  }
 
   next = @nodes[id].next_message()
   message = try next
@@ -87,7 +110,9 @@ pub fn Cluster.send_next(edit self, id: NodeId) -> PacketId? {
 
 // Puts another copy of a message in flight.
 pub fn Cluster.repeat(edit self, packet: PacketId) -> PacketId {
-  claim @has_same_filings_as(old self)
+  claim @has_same_filings_as(old self) and @nodes == old @nodes
+  claim not (old @in_flight).has(result) and @in_flight.get(result) == (old @in_flight).get(packet)
+  claim @has_same_packets_as(old self, except: result)
 
   message = @in_flight.get(packet) else panic("the packet isn't in flight")
   @next_packet += 1
@@ -96,13 +121,18 @@ pub fn Cluster.repeat(edit self, packet: PacketId) -> PacketId {
 }
 
 pub fn Cluster.lose(edit self, packet: PacketId) {
-  claim @has_same_filings_as(old self)
+  claim @has_same_filings_as(old self) and @nodes == old @nodes
+  claim not @in_flight.has(packet) and @has_same_packets_as(old self, except: packet)
 
   _ = @in_flight.swap_remove(packet) else panic("the packet isn't in flight")
 }
 
 pub fn Cluster.deliver(edit self, packet: PacketId) {
   claim @has_same_filings_as(old self)
+  claim not @in_flight.has(packet) and @has_same_packets_as(old self, except: packet)
+  claim (old @in_flight).get(packet) is some(message)
+    and differ_only_at(old @nodes, @nodes, message.to)
+    and @nodes[message.to].journal.clock > message.acknowledgment.stamp
 
   message = @in_flight.swap_remove(packet) else panic("the packet isn't in flight")
   @nodes[message.to].receive(message)

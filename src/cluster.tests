@@ -69,3 +69,17 @@ test "after any mix of faults, a calm network brings every log to the agreed ord
     expect trial.seen[id] == trial.agreed_order() and node.journal.log == trial.seen[id]
   }
 }
+
+test "a crash keeps the disk, and forgets acknowledgments and unsent messages" {
+  var cluster = Cluster(2)
+  cluster.file(0, "foul")
+  cluster.deliver(cluster.send_next(0) else panic("node 1 is due the report"))
+  disk = cluster.nodes[1].journal
+
+  var spared = copy cluster
+  expect spared.release_next(1) is not none and spared.send_next(1) is not none
+
+  cluster.crash(1)
+  expect cluster.nodes[1].journal == disk
+  expect cluster.release_next(1) is none and cluster.send_next(1) is none
+}

@@ -48,13 +48,17 @@ pub type Node {
   claim @latest.size == @journal.held.size and @due.size == @journal.held.size
   claim every acknowledgment in @latest { acknowledgment.counts.size == @journal.held.size }
 
+// The node knows of no acknowledgment, and has nothing to send.
+pub spec fn Node.has_only_its_disk(self) -> Bool {
+  (every due in @due { due == :nothing }) and every acknowledgment in @latest {
+    acknowledgment.stamp == 0 and every count in acknowledgment.counts { count == 0 }
+  }
+}
+
 // Starts a node from its disk, which is all that it has after a crash. It no longer knows what its
 // peers have acknowledged, and finds out by asking them when it next resends.
 pub fn Node.new(take journal: Journal) -> Node {
-  claim result.journal == old journal
-  claim every acknowledgment in result.latest {
-    acknowledgment.stamp == 0 and every count in acknowledgment.counts { count == 0 }
-  }
+  claim result.journal == old journal and result.has_only_its_disk()
 
   node_count = journal.held.size
   silence = Acknowledgment { stamp: 0, counts: List.filled(node_count, Size(0)) }

@@ -50,12 +50,6 @@ spec fn is_genuine(message: Message, nodes: [Node]) -> Bool {
   message.from < nodes.size and message.is_true_of(nodes[message.from].journal)
 }
 
-spec fn differ_only_at(before: [Node], after: [Node], id: Int) -> Bool {
-  0 <= id < before.size and after.size == before.size and every other in 0..before.size {
-    if other != id { after[other] == before[other] }
-  }
-}
-
 proof fn growth_keeps_messages(before: [Node], after: [Node], id: Size) {
   require differ_only_at(before, after, id), after[id].journal.grew_from(before[id].journal)
   claim every message: Message {
