@@ -109,3 +109,99 @@ test "in any match, each device releases every report once, in the agreed order,
   for id in 0..4 { expect run.released_by(id) == agreed }
   expect run.simulation.now < 10m and run.simulation.cluster.in_flight.is_empty()
 }
+
+// Pairs each entry with the status that its device had just before, going by the timeline alone.
+fn Run.entries_with_status(self) -> List<(Entry, Status)> {
+  var is_down = List.filled(@simulation.devices.size, false), is_cut_off = copy is_down
+  @entries.map(entry => {
+    id = entry.device
+    status: Status = if is_down[id] {
+      :down
+    } else if is_cut_off[id] {
+      :disconnected
+    } else {
+      :running
+    }
+
+    if entry.happening is :crashed | :restarted { is_down[id] = entry.happening is :crashed }
+    if entry.happening is :disconnected | :reconnected {
+      is_cut_off[id] = entry.happening is :disconnected
+    }
+
+    (entry, status)
+  })
+}
+
+// Returns when the device sent, received or missed a message.
+fn Run.traffic_of(self, id: NodeId) -> List<(Duration, Text)> {
+  @entries.filter(entry => entry.device == id).filter_map(entry => match entry.happening {
+    :sent(_, copies) => some((entry.at, "sent {copies}"))
+    :received(_) => some((entry.at, copy "received"))
+    :missed(_) => some((entry.at, copy "missed"))
+    else => none
+  })
+}
+
+test "what a disconnected device sends is lost, and it tries again every 500ms" {
+  run = Run("devices ann bob\n0:00 ann disconnect\n0:01 ann report foul\n0:02.2 ann reconnect")
+  expect run.traffic_of(0)
+    == [(1s, "sent 0"), (1.5s, "sent 0"), (2s, "sent 0"), (2.5s, "sent 1"), (2502ms, "received")]
+
+  expect run.traffic_of(1) == [(2501ms, "received"), (2501ms, "sent 1")]
+}
+
+test "a silent device misses what arrives, even if it was sent before the silence" {
+  (leave, come_back) = each(("crash", "restart"), ("disconnect", "reconnect"))
+  run = Run("devices ann bob\n0:00 ann report foul\n0:00 bob {leave}\n0:00.2 bob {come_back}")
+  expect run.traffic_of(1) == [(1ms, "missed"), (501ms, "received"), (501ms, "sent 1")]
+}
+
+test "a repeated message arrives twice" {
+  run = Run("devices ann bob\n0:00 ann report foul", Conditions { ..calm, repeat: 100.0 })
+  expect run.traffic_of(0) == [(0s, "sent 2"), (2ms, "received"), (2ms, "received")]
+  expect run.traffic_of(1) == [(1ms, "received"), (1ms, "sent 2"), (1ms, "received")]
+}
+
+test "each copy of a message takes its own time, so messages overtake each other" {
+  echoing = Conditions { ..calm, repeat: 100.0, delay: 400ms }
+  run = Run("devices ann bob\n" + "0:00 ann report foul\n".repeat(20), echoing)
+  stamps = run.entries
+    .filter(entry => entry.device == 1)
+    .filter_map(entry => match entry.happening {
+      :received(message) => some(message.acknowledgment.stamp)
+      else => none
+    })
+
+  var distinct = copy stamps
+  distinct.dedup()
+  expect not stamps.is_sorted() and distinct.size > Set.of(stamps).size
+}
+
+test "in any match, each copy of a message arrives once, in time, and nothing else arrives" (
+  lines: List<Line>,
+  seed: u64,
+  is_stormy: Bool,
+) {
+  conditions = if is_stormy { stormy } else { calm }
+  var on_the_way = List<(Duration, Message)>()
+  for (entry, status) in Run(script_of(lines), conditions, seed).entries_with_status() {
+    match entry.happening {
+      :sent(message, copies) => {
+        expect message.from == entry.device and message.to != entry.device
+        expect if status != :running { copies == 0 } else { is_stormy or copies == 1 }
+        on_the_way.grow_by(copies, (entry.at, message))
+      }
+      :received(message) | :missed(message) => {
+        expect message.to == entry.device
+        expect (entry.happening is :received(_)) == (status == :running)
+        index =
+          on_the_way.find_where(sent => sent.1 == message) else panic("no copy was on its way")
+        (sent_at, _) = on_the_way.swap_remove(index)
+        expect 1ms <= entry.at - sent_at <= conditions.delay
+      }
+      else => {}
+    }
+  }
+
+  expect on_the_way == []
+}
