@@ -205,3 +205,109 @@ test "in any match, each copy of a message arrives once, in time, and nothing el
 
   expect on_the_way == []
 }
+
+test "a device that restarts has forgotten its acknowledgments, and has to ask for them again" {
+  // Ann has Bob's acknowledgment when she restarts. Then he's gone, and Cy's isn't enough.
+  run = Run("""
+    devices ann bob cy
+    0:00 cy  disconnect
+    0:01 ann report foul
+    0:02 bob crash
+    0:03 ann restart
+    0:04 cy  reconnect
+    1:00 bob restart
+    """)
+
+  releases = run.entries.filter(entry => entry.device == 0 and entry.happening is :released(_, _))
+  expect releases.size == 1 and releases[0].at > 1m
+}
+
+test "a random crash saves the message, loses the answer, and lasts no longer than the downtime" (
+  seed: u64,
+) {
+  fragile = Conditions { ..calm, crash: 100.0, downtime: 100ms }
+  run = Run("devices ann bob\n0:00 ann report foul", fragile, seed)
+  [arrival, crash, restart, question, ..] = run.entries.filter(entry => entry.device == 1) else {
+    panic("Bob comes back")
+  }
+
+  expect arrival.happening is :received(_) and crash.happening is :crashed and crash.at == 1ms
+  expect restart.happening is :restarted and 1ms <= restart.at - crash.at <= 100ms
+  expect question.at == restart.at
+    and question.happening is :sent(message, _)
+    and message.wants_reply
+    and message.acknowledgment.counts == [1, 0]
+}
+
+test "restarting a running device crashes it first, and one that's down doesn't crash again" {
+  run = Run("devices ann\n0:01 ann restart\n0:02 ann crash\n0:03 ann crash\n0:04 ann restart")
+  expect run.entries.map(entry => (entry.at, entry.happening))
+    == [(1s, :crashed), (1s, :restarted), (2s, :crashed), (4s, :restarted)]
+}
+
+test "reports made while a device is down are filed in the order they were made, and only once" {
+  run = Run("""
+    devices ann
+    0:00 ann crash
+    0:01 ann report foul
+    0:02 ann report card
+    0:03 ann restart
+    0:04 ann restart
+    """)
+
+  expect run.texts_released_by(0) == ["foul", "card"]
+}
+
+test "in any match, a device acts only while it's on, and its stamps follow Lamport's rules" (
+  lines: List<Line>,
+  seed: u64,
+  is_stormy: Bool,
+) {
+  run = Run(script_of(lines), if is_stormy { stormy } else { calm }, seed)
+  expect run.entries.map(entry => entry.at).is_sorted()
+
+  var clocks = [0; 4]
+  for (entry, status) in run.entries_with_status() {
+    if entry.happening is not (:missed(_) | :disconnected | :reconnected) {
+      expect (status == :down) == (entry.happening is :noted(_) | :restarted)
+    }
+
+    edit clock = clocks[entry.device]
+    match entry.happening {
+      :filed(report) => {
+        clock += 1
+        expect report.stamp == clock
+      }
+      :sent(message, _) => {
+        clock += 1
+        expect message.acknowledgment.stamp == clock
+      }
+      :received(message) => clock = max(clock, message.acknowledgment.stamp) + 1
+      else => {}
+    }
+  }
+}
+
+test "in any match, a release follows an acknowledgment from each peer since the last crash" (
+  lines: List<Line>,
+  seed: u64,
+  is_stormy: Bool,
+) {
+  var heard = List.filled(4, List<Message>())
+  for entry in Run(script_of(lines), if is_stormy { stormy } else { calm }, seed).entries {
+    id = entry.device
+    match entry.happening {
+      :received(message) => heard[id].push(message)
+      :crashed => heard[id].clear()
+      :released(_, report) => {
+        acknowledging = heard[id].filter(message => {
+          message.acknowledgment.stamp > report.stamp
+            and message.acknowledgment.counts[report.author] > report.number
+        })
+
+        expect Set.of(acknowledging.map(message => message.from)).size == 3
+      }
+      else => {}
+    }
+  }
+}
