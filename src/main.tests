@@ -1,5 +1,6 @@
 // These tests run the real main on a simulated machine.
 import server/scenarios { CommandResult, run_command }
+import ./match_time
 
 const derby: [u8] = embed "../matches/derby.txt"
 const abandoned: [u8] = embed "../matches/abandoned.txt"
@@ -137,5 +138,114 @@ test "the sample matches end as the README says" (seed: u8) with scenarios {
     expect finished.exit_code == 0 and finished.stdout.ends_with("the same 6 reports.\n")
     stuck = run_command("abandoned --seed {seed} --overtime 1m")
     expect stuck.exit_code == 1 and stuck.stdout.ends_with("Held up by video (down).\n")
+  })
+}
+
+test "a run shows what became of each message, and counts them" with scenarios {
+  input = """
+    devices ann bobby
+    0:00   ann   crash
+    0:01   ann   report Foul
+    0:02   ann   disconnect
+    0:02   ann   restart
+    0:02.1 ann   reconnect
+    0:02.1 bobby disconnect
+    """
+
+  options = "--loss 0 --repeat 100 --crash 0 --delay 1ms --overtime 600ms --show messages"
+  with_tool(() => {
+    expect run_command("- {options}", input: input) == CommandResult {
+      exit_code: 1,
+      stdout: """
+        00:00.000  ann    crashes
+        00:01.000  ann    is down, so its official will file later: Foul
+        00:02.000  ann    is disconnected
+        00:02.000  ann    restarts
+        00:02.000  ann    files 1/ann: Foul
+        00:02.000  ann    -> bobby stamp 2, holds [1, 0], report 1/ann (lost)
+        00:02.100  ann    is reconnected
+        00:02.100  bobby  is disconnected
+        00:02.500  ann    -> bobby stamp 3, holds [1, 0], report 1/ann, please reply (repeated)
+        00:02.501  bobby  <- ann stamp 3, holds [1, 0], report 1/ann, please reply (missed)
+        00:02.501  bobby  <- ann stamp 3, holds [1, 0], report 1/ann, please reply (missed)
+
+        The run ended at 00:02.700.
+        Messages: 2 sent, 1 lost, 1 repeated. Crashes: 1.
+
+        #  stamp  author  released by  report
+        -      1  ann     nobody       Foul
+
+        ann    released 0  waits for bobby (disconnected): 1/ann isn't acknowledged by bobby
+        bobby  released 0  is disconnected
+
+        Held up by bobby (disconnected).
+
+        """,
+    }
+  })
+}
+
+test "showing less of a run leaves out lines, and changes nothing else" with scenarios {
+  with_tool(() => {
+    everything = run_command("derby --show messages").stdout
+    events =
+      everything.lines().filter(line => not line.contains("  -> ") and not line.contains("  <- "))
+    expect run_command("derby --show events").stdout.lines() == events
+    expect run_command("derby --show summary").stdout == everything.cut_text("\n\n").1
+  })
+}
+
+// Returns all that's printed for 600 reports, a second apart, on two devices.
+fn busy_match(options: Str) -> Text {
+  cues = List.filled_by(600, second => "{match_time.format(second * 1s)} ann report Foul\n")
+  run_command("- --show messages {options}", input: "devices ann bob\n{cues.join("")}").stdout
+}
+
+fn is_near_percent(part: Int, whole: Int, percent: Int) -> Bool {
+  (100 * part - percent * whole).abs() < 4 * whole
+}
+
+test "each fault happens at the rate of its own option, and the summary counts it" with scenarios {
+  with_tool(() => {
+    output = busy_match("--loss 40 --repeat 25 --crash 10 --downtime 100ms")
+    sent = output.count("  -> ")
+    lost = output.count(" (lost)\n")
+    repeated = output.count(" (repeated)\n")
+    taken_in = output.count("  <- ") - output.count(" (missed)\n")
+    crashes = output.count("  crashes\n")
+
+    expect is_near_percent(lost, sent, 40)
+    expect is_near_percent(repeated, sent - lost, 25)
+    expect is_near_percent(crashes, taken_in, 10)
+    expect output.lines()
+      .has("Messages: {sent} sent, {lost} lost, {repeated} repeated. Crashes: {crashes}.")
+  })
+}
+
+// Returns each length of time, in ms, from a line that has `start` to the next that has `end`.
+fn gaps_between(output: Str, start: Str, end: Str) -> List<Int> {
+  var gaps = Set<Int>(), started: Duration? = none
+  for line in output.lines() {
+    time = match_time.parse(line.cut(' ').0) else continue
+    if line.contains(start) { started = time }
+    if line.contains(end) and started.take() is some(since) { gaps.add((time - since).ms()) }
+  }
+
+  gaps.keys().sorted()
+}
+
+test "a message takes up to --delay, and a random crash lasts up to --downtime" with scenarios {
+  with_tool(() => {
+    output = busy_match("--loss 0 --repeat 0 --crash 20 --delay 3ms --downtime 5ms")
+    expect gaps_between(output, "ann  -> bob", "bob  <- ann") == [1, 2, 3]
+    expect gaps_between(output, "bob  crashes", "bob  restarts") == [1, 2, 3, 4, 5]
+  })
+}
+
+test "options that are left out have their usual values" with scenarios {
+  usual = "--seed 1 --loss 10 --repeat 5 --delay 200ms --crash 1 --downtime 5s"
+  with_tool(() => {
+    expect busy_match("") == busy_match(usual)
+    expect run_command("abandoned") == run_command("abandoned --overtime 10m --show events")
   })
 }
