@@ -24,3 +24,10 @@ test culprits {
   [:running, :running, :disconnected], 2 => [(2, :disconnected)]
   [:running, :running, :down], 1         => none
 }
+
+test "a peer that has the report is blamed for its own answer, even if the author is down" {
+  var cluster = Cluster(3)
+  cluster.file(2, "foul")
+  while cluster.send_next(2) is some(packet) { cluster.deliver(packet) }
+  expect find(cluster.nodes, [:running, :running, :down], 0)?.culprits == [(1, :running)]
+}

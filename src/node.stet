@@ -152,17 +152,22 @@ pub fn Node.next_message(edit self) -> Message? {
   }
 }
 
-// Every other node has acknowledged the report with a higher stamp, and nothing that it had filed
-// by then can still arrive ahead of the report.
+// The peer has acknowledged the report with a higher stamp, and nothing that it had filed by then
+// can still arrive ahead of the report.
+pub spec fn Node.is_cleared_by(self, peer: Int, report: Report) -> Bool {
+  latest = @latest[peer]
+  latest.stamp > report.stamp
+    and latest.counts[report.author] > report.number
+    and (latest.counts[peer] <= @journal.held[peer].size
+      or @journal.released[peer] < @journal.held[peer].size)
+}
+
+pub spec fn Node.waits_for(self, peer: Int, report: Report) -> Bool {
+  peer != @journal.owner and not @is_cleared_by(peer, report)
+}
+
 pub spec fn Node.may_release(self, report: Report) -> Bool {
-  every peer, latest in @latest {
-    if peer != @journal.owner {
-      latest.stamp > report.stamp
-        and latest.counts[report.author] > report.number
-        and (latest.counts[peer] <= @journal.held[peer].size
-          or @journal.released[peer] < @journal.held[peer].size)
-    }
-  }
+  every peer in 0..@latest.size { not @waits_for(peer, report) }
 }
 
 // Releases the next report in line, unless a peer is holding it up.
@@ -195,6 +200,8 @@ pub fn Node.release_next(edit self) -> Report? {
 
 // Returns why this peer holds up the next report in line, or none if it doesn't.
 pub fn Node.obstacle(self, peer: NodeId, next: Report) -> Obstacle? {
+  claim (result is not none) == @waits_for(peer, next)
+
   if peer == @journal.owner { return none }
   latest = @latest[peer]
   if latest.stamp <= next.stamp or latest.counts[next.author] <= next.number {

@@ -61,6 +61,7 @@ pub type Simulation {
   scheduled_count: Int = 0,
   entries: List<Entry> = [],
 }
+  claim @devices.size == @cluster.nodes.size
 
 // A node would wait forever for a silent peer, so the run is cut off `overtime` after its last cue.
 pub fn Simulation.new(script: Script, take faults: Faults, overtime: Duration) -> Simulation {
@@ -163,6 +164,8 @@ fn Simulation.announce_wait(edit self, id: NodeId) {
 }
 
 pub fn Simulation.holdup_of(self, id: NodeId) -> Holdup? {
+  require id < @devices.size
+
   holdup.find(@cluster.nodes, @devices.map(device => device.status()), id)
 }
 
