@@ -54,6 +54,26 @@ pub fn Cluster.new(node_count: Size) -> Cluster {
   Cluster { nodes, in_flight: Map(), next_packet: 0 }
 }
 
+// The node's log has every report that any node has filed.
+pub spec fn Cluster.has_released_everything(self, id: Int) -> Bool {
+  every author in 0..@nodes.size {
+    every report in @filed_by(author) { @log(id).has(report) }
+  }
+}
+
+pub fn Cluster.is_caught_up(self, id: NodeId) -> Bool {
+  require id < @nodes.size
+  claim result == @has_released_everything(id)
+
+  released = @nodes[id].journal.released
+  for author, node in @nodes {
+    proof released_counts_what_is_in_the_log(self, id, author)
+    if released[author] < node.journal.held[author].size { return false }
+  }
+
+  true
+}
+
 pub fn Cluster.file(edit self, id: NodeId, text: Str) -> ignorable Report {
   claim result.text == text and @filed_by(id) == (old self).filed_by(id) + [result]
   claim every other in 0..@nodes.size {

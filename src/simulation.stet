@@ -163,8 +163,23 @@ fn Simulation.announce_wait(edit self, id: NodeId) {
   if device.holdup_resends == resends_before_announcing { @record(id, :waiting(current)) }
 }
 
+// The waiter has a report next in line, and this device is to blame for an answer that it needs.
+pub spec fn Simulation.is_blamed_by(self, waiter: Int, id: Int) -> Bool {
+  nodes = @cluster.nodes
+  statuses = @devices.map(device => device.status())
+  0 <= id < nodes.size
+    and nodes[waiter].journal.next_in_line() is some(report)
+    and any peer in 0..nodes.size {
+      holdup.is_to_blame(nodes, statuses, waiter, peer, report, id)
+    }
+}
+
 pub fn Simulation.holdup_of(self, id: NodeId) -> Holdup? {
   require id < @devices.size
+  claim every other: NodeId {
+    @is_blamed_by(id, other)
+      == (result is some(found) and any (culprit, _) in found.culprits { culprit == other })
+  }
 
   holdup.find(@cluster.nodes, @devices.map(device => device.status()), id)
 }

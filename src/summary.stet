@@ -21,9 +21,19 @@ pub fn Tally.add(edit self, happening: Happening) {
 
 // Returns true if every device has released every report that any official made.
 pub fn is_complete(run: Simulation) -> Bool {
-  filed = filed_count(run)
-  run.devices.all(device => device.notebook.is_empty())
-    and run.cluster.nodes.all(node => node.journal.log.size == filed)
+  claim result == every id, device in run.devices {
+    device.notebook.size == 0 and run.cluster.has_released_everything(id)
+  }
+
+  for id in 0..run.devices.size {
+    if is_behind(run, id) { return false }
+  }
+
+  true
+}
+
+fn is_behind(run: Simulation, id: NodeId) -> Bool {
+  not run.cluster.is_caught_up(id) or not run.devices[id].notebook.is_empty()
 }
 
 pub fn describe(run: Simulation, tally: Tally, names: [Text]) -> Text {
@@ -48,19 +58,45 @@ pub fn describe(run: Simulation, tally: Tally, names: [Text]) -> Text {
   text
 }
 
-// Returns the devices that keep a log waiting, including a silent one that's behind with its own.
+// A device holds up its own log if it's silent and has something left to file or release. It holds
+// up the log of any device that's on, if it's to blame for an answer that the next report needs.
+pub spec fn holds_up(run: Simulation, id: Int, waiter: Int) -> Bool {
+  device = run.devices[waiter]
+  is_stalled = (device.power != :on or not device.is_connected)
+    and (device.notebook.size > 0 or not run.cluster.has_released_everything(waiter))
+
+  (id == waiter and is_stalled) or (device.power == :on and run.is_blamed_by(waiter, id))
+}
+
+// Returns the devices that keep a log waiting, in order of name.
 pub fn culprits(run: Simulation) -> List<NodeId> {
-  filed = filed_count(run)
+  claim every id: NodeId {
+    result.has(id) == any waiter in 0..run.devices.size { holds_up(run, id, waiter) }
+  }
+
   var blamed = Set<NodeId>()
-  for id, device in run.devices {
-    is_behind = run.cluster.nodes[id].journal.log.size < filed or not device.notebook.is_empty()
-    if is_behind and device.status() != :running { blamed.add(id) }
-    if device.power == :on and run.holdup_of(id) is some(holdup) {
-      for (culprit, _) in holdup.culprits { blamed.add(culprit) }
+  for waiter in 0..run.devices.size {
+    invariant every id: NodeId {
+      blamed.has(id) == any done in 0..waiter { holds_up(run, id, done) }
     }
+
+    blamed.extend(culprits_for(run, waiter))
   }
 
   blamed.keys().sorted()
+}
+
+fn culprits_for(run: Simulation, waiter: NodeId) -> List<NodeId> {
+  claim every id: NodeId { result.has(id) == holds_up(run, id, waiter) }
+
+  device = run.devices[waiter]
+  var blamed = List<NodeId>()
+  if device.power == :on and run.holdup_of(waiter) is some(holdup) {
+    blamed = holdup.culprits.map(((id, _)) => id)
+  }
+
+  if device.status() != :running and is_behind(run, waiter) { blamed.push(waiter) }
+  blamed
 }
 
 fn filed_count(run: Simulation) -> Int {
