@@ -3,7 +3,7 @@
 // What's claimed here therefore holds whatever is lost, delayed, repeated or crashed.
 part guarantees, proofs/cluster
 
-import ./journal { Journal, holds }
+import ./journal { Journal, holds, one_more }
 import ./node { Message, Node }
 import ./report { NodeId, Report }
 
@@ -75,6 +75,8 @@ pub fn Cluster.is_caught_up(self, id: NodeId) -> Bool {
 }
 
 pub fn Cluster.file(edit self, id: NodeId, text: Str) -> ignorable Report {
+  require id < @nodes.size
+  claim never panics except [one_more]
   claim result.text == text and @filed_by(id) == (old self).filed_by(id) + [result]
   claim every other in 0..@nodes.size {
     if other != id { @filed_by(other) == (old self).filed_by(other) }
@@ -86,6 +88,8 @@ pub fn Cluster.file(edit self, id: NodeId, text: Str) -> ignorable Report {
 }
 
 pub fn Cluster.release_next(edit self, id: NodeId) -> Report? {
+  require id < @nodes.size
+  claim never panics
   claim @has_same_filings_as(old self)
   claim @log(id) == (old self).log(id) + if result is some(report) { [report] } else { [] }
 
@@ -95,6 +99,8 @@ pub fn Cluster.release_next(edit self, id: NodeId) -> Report? {
 }
 
 pub fn Cluster.resend(edit self, id: NodeId) {
+  require id < @nodes.size
+  claim never panics
   claim @has_same_filings_as(old self)
 
   @nodes[id].resend()
@@ -102,6 +108,8 @@ pub fn Cluster.resend(edit self, id: NodeId) {
 
 // Wipes out all that the node knows, apart from its disk.
 pub fn Cluster.crash(edit self, id: NodeId) {
+  require id < @nodes.size
+  claim never panics
   claim @has_same_filings_as(old self)
   claim @nodes[id].journal == old @nodes[id].journal and @nodes[id].has_only_its_disk()
   claim differ_only_at(old @nodes, @nodes, id) and @in_flight == old @in_flight
@@ -112,6 +120,8 @@ pub fn Cluster.crash(edit self, id: NodeId) {
 
 // Puts the node's next message in flight, if it has one to send.
 pub fn Cluster.send_next(edit self, id: NodeId) -> PacketId? {
+  require id < @nodes.size
+  claim never panics except [one_more]
   claim @has_same_filings_as(old self)
   claim if result is some(packet) {
     not (old @in_flight).has(packet)
@@ -123,38 +133,44 @@ pub fn Cluster.send_next(edit self, id: NodeId) -> PacketId? {
 
   next = @nodes[id].next_message()
   message = try next
-  @next_packet += 1
+  @next_packet = one_more(@next_packet)
   @in_flight[@next_packet] = message
   @next_packet
 }
 
 // Puts another copy of a message in flight.
 pub fn Cluster.repeat(edit self, packet: PacketId) -> PacketId {
+  require @in_flight.has(packet)
+  claim never panics except [one_more]
   claim @has_same_filings_as(old self) and @nodes == old @nodes
   claim not (old @in_flight).has(result) and @in_flight.get(result) == (old @in_flight).get(packet)
   claim @has_same_packets_as(old self, except: result)
 
-  message = @in_flight.get(packet) else panic("the packet isn't in flight")
-  @next_packet += 1
+  message = @in_flight.get(packet) else never
+  @next_packet = one_more(@next_packet)
   @in_flight[@next_packet] = message
   @next_packet
 }
 
 pub fn Cluster.lose(edit self, packet: PacketId) {
+  require @in_flight.has(packet)
+  claim never panics
   claim @has_same_filings_as(old self) and @nodes == old @nodes
   claim not @in_flight.has(packet) and @has_same_packets_as(old self, except: packet)
 
-  _ = @in_flight.swap_remove(packet) else panic("the packet isn't in flight")
+  _ = @in_flight.swap_remove(packet) else never
 }
 
 pub fn Cluster.deliver(edit self, packet: PacketId) {
+  require @in_flight.has(packet)
+  claim never panics except [one_more]
   claim @has_same_filings_as(old self)
   claim not @in_flight.has(packet) and @has_same_packets_as(old self, except: packet)
   claim (old @in_flight).get(packet) is some(message)
     and differ_only_at(old @nodes, @nodes, message.to)
     and @nodes[message.to].journal.clock > message.acknowledgment.stamp
 
-  message = @in_flight.swap_remove(packet) else panic("the packet isn't in flight")
+  message = @in_flight.swap_remove(packet) else never
   @nodes[message.to].receive(message)
   proof step_keeps_consistency(old @nodes, @nodes, message.to)
 }

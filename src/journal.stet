@@ -65,11 +65,14 @@ pub fn Journal.new(owner: NodeId, node_count: Size) -> Journal {
   }
 }
 
+// Counts a stamp or a packet. Running out of them is the only panic that a cluster's steps allow.
+pub fn one_more(count: Int) -> Int { count + 1 }
+
 // Advances the clock for an event, and returns the event's stamp.
 pub fn Journal.tick(edit self) -> Stamp {
   claim result == @clock == old @clock + 1
 
-  @clock += 1
+  @clock = one_more(@clock)
   @clock
 }
 
@@ -77,7 +80,7 @@ pub fn Journal.tick(edit self) -> Stamp {
 pub fn Journal.witness(edit self, stamp: Stamp) {
   claim @clock > old @clock and @clock > stamp
 
-  @clock = max(@clock, stamp) + 1
+  @clock = one_more(max(@clock, stamp))
 }
 
 pub fn Journal.file(edit self, text: Str) -> Report {

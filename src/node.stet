@@ -30,8 +30,12 @@ pub data Message {
 
 pub spec fn Message.is_true_of(self, sender: Journal) -> Bool {
   @from == sender.owner
+    and @to < sender.held.size
+    and @to != @from
     and @acknowledgment.is_true_of(sender)
-    and every report in @reports { report.author == @from and holds(sender.held, report) }
+    and every report in @reports {
+      report.author == @from and holds(sender.held, report) and report.stamp < @acknowledgment.stamp
+    }
 }
 
 // Why a peer keeps a report from being released.
@@ -47,6 +51,7 @@ pub type Node {
 }
   claim @latest.size == @journal.held.size and @due.size == @journal.held.size
   claim every acknowledgment in @latest { acknowledgment.counts.size == @journal.held.size }
+  claim @due[@journal.owner] == :nothing
 
 // The node knows of no acknowledgment, and has nothing to send.
 pub spec fn Node.has_only_its_disk(self) -> Bool {
