@@ -38,6 +38,15 @@ pub spec fn Message.is_true_of(self, sender: Journal) -> Bool {
     }
 }
 
+// The message acknowledges all that its sender holds, and starts with the first of the sender's
+// reports that the receiver isn't known to have.
+pub spec fn Message.is_up_to_date_with(self, sender: Node) -> Bool {
+  journal = sender.journal
+  delivered = max(sender.latest[@to].counts[@from], journal.released[@from])
+  (every author, reports in journal.held { @acknowledgment.counts[author] == reports.size })
+    and @reports.first() == journal.filed().get(delivered)
+}
+
 // Why a peer keeps a report from being released.
 pub type Obstacle = not_acknowledged | reports_on_their_way
 
@@ -81,11 +90,31 @@ pub spec fn Node.kept_log_of(self, earlier: Node) -> Bool {
     and @journal.released == earlier.journal.released
 }
 
+// A message to the peer is waiting to be sent.
+pub spec fn Node.owes(self, peer: Int) -> Bool { @due[peer] != :nothing }
+pub spec fn Node.owed_count(self) -> Int { @due.count(due => due != :nothing) }
+
+// That message will ask for a reply.
+pub spec fn Node.will_ask(self, peer: Int) -> Bool { @due[peer] == :question }
+
+// The peer holds up the next report in line, or hasn't acknowledged all of this node's reports.
+pub spec fn Node.needs_answer_from(self, peer: Int) -> Bool {
+  own = @journal.owner
+  is_undelivered = max(@latest[peer].counts[own], @journal.released[own]) < @journal.filed().size
+  peer != own
+    and (is_undelivered or (@journal.next_in_line() is some(next) and @waits_for(peer, next)))
+}
+
 pub fn Node.file(edit self, text: Str) -> ignorable Report {
   claim @kept_log_of(old self) and @latest == old @latest
   claim result.text == text and @journal.filed() == (old @journal).filed() + [result]
   claim every author in 0..@latest.size {
     if author != @journal.owner { @journal.held[author] == old @journal.held[author] }
+  }
+
+  // A report never goes ahead of one that its author had already seen.
+  claim every reports in old @journal.held {
+    every seen in reports { seen.stamp < result.stamp }
   }
 
   @update_everyone()
@@ -101,6 +130,17 @@ pub fn Node.receive(edit self, message: Message) {
   claim every peer in 0..@latest.size {
     @latest[peer] == old @latest[peer]
       or (peer == message.from and @latest[peer] == message.acknowledgment)
+  }
+
+  // Newer word from the peer is kept, a question is answered, and the next report is saved.
+  claim if message.acknowledgment.stamp > old @latest[message.from].stamp {
+    @latest[message.from] == message.acknowledgment
+  }
+
+  claim if message.wants_reply { @owes(message.from) }
+  claim if message.reports.first() is some(first)
+      and first.number == old @journal.held[message.from].size {
+    first.number < @journal.held[message.from].size
   }
 
   // All that's new on the disk came in the message.
@@ -128,6 +168,9 @@ pub fn Node.receive(edit self, message: Message) {
 // Call it at intervals for as long as a report is waiting. A node never gives up on a peer.
 pub fn Node.resend(edit self) {
   claim @journal == old @journal and @latest == old @latest
+  claim every peer in 0..@latest.size {
+    if (old self).needs_answer_from(peer) { @will_ask(peer) } else { @due[peer] == old @due[peer] }
+  }
 
   next = @journal.next_in_line() else return
   filed = @journal.held[@journal.owner].size
@@ -143,6 +186,15 @@ pub fn Node.resend(edit self) {
 pub fn Node.next_message(edit self) -> Message? {
   claim @kept_log_of(old self) and @journal.held == old @journal.held and @latest == old @latest
   claim if result is some(message) { message.is_true_of(@journal) }
+  claim if result is some(message) {
+    message.is_up_to_date_with(self)
+      and message.acknowledgment.stamp > old @journal.clock
+      and message.wants_reply == (old self).will_ask(message.to)
+      and @due == (old @due).with_item_at(message.to, :nothing)
+      and @owed_count() < (old self).owed_count()
+  } else {
+    every peer in 0..@latest.size { not (old self).owes(peer) }
+  }
 
   peer = try @due.find_where(due => due != :nothing)
   wants_reply = replace(edit @due[peer], :nothing) == :question
