@@ -93,6 +93,19 @@ pub fn Cluster.release_next(edit self, id: NodeId) -> Report? {
   claim @has_same_filings_as(old self)
   claim @log(id) == (old self).log(id) + if result is some(report) { [report] } else { [] }
 
+  // The next report in line is released just when the node's rule allows it.
+  claim differ_only_at(old @nodes, @nodes, id)
+    and @nodes[id].journal.grew_from(old @nodes[id].journal)
+  claim if result is some(report) {
+    (old @nodes[id]).journal.is_earliest_among(@nodes.size, report)
+      and (old @nodes[id]).may_release(report)
+      and @nodes[id].journal.released
+        == (old @nodes[id].journal.released).with_item_at(report.author, report.number + 1)
+  } else {
+    not ((old @nodes[id]).journal.next_in_line() is some(next)
+      and (old @nodes[id]).may_release(next))
+  }
+
   released = @nodes[id].release_next()
   proof if released is some(report) { release_keeps_consistency(old @nodes, @nodes, id, report) }
   released
@@ -169,6 +182,7 @@ pub fn Cluster.deliver(edit self, packet: PacketId) {
   claim (old @in_flight).get(packet) is some(message)
     and differ_only_at(old @nodes, @nodes, message.to)
     and @nodes[message.to].journal.clock > message.acknowledgment.stamp
+    and @nodes[message.to].has_taken_in(message, old @nodes[message.to])
 
   message = @in_flight.swap_remove(packet) else never
   @nodes[message.to].receive(message)

@@ -1,4 +1,5 @@
 import random
+import ./recovery
 
 // Checks the logs against a plain model: a list of every report that was filed, in sorted order.
 type Trial { cluster: Cluster, filed: List<Report> = [], seen: List<List<Report>> }
@@ -68,6 +69,19 @@ test "after any mix of faults, a calm network brings every log to the agreed ord
   for id, node in trial.cluster.nodes {
     expect trial.seen[id] == trial.agreed_order() and node.journal.log == trial.seen[id]
   }
+}
+
+test "after any mix of faults, the proved way to recover ends in the agreed order" (
+  seed: u32,
+  node_count: NodeCount,
+  backlog: Backlog,
+) {
+  var rng = random.new(seed), trial = Trial(node_count)
+  for _ in 0..backlog { trial.filed.push(trial.cluster.file(0, "backlog")) }
+  for _ in 0..200 { trial.take_random_step(edit rng) }
+
+  recovery.recover(edit trial.cluster)
+  for node in trial.cluster.nodes { expect node.journal.log == trial.agreed_order() }
 }
 
 test "a crash keeps the disk, and forgets acknowledgments and unsent messages" {

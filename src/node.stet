@@ -121,26 +121,27 @@ pub fn Node.file(edit self, text: Str) -> ignorable Report {
   @journal.file(text)
 }
 
+// Newer word from the sender is kept, a question is to be answered, and the first report is saved
+// if it's the one that this node needed next.
+pub spec fn Node.has_taken_in(self, message: Message, earlier: Node) -> Bool {
+  peer = message.from
+  needed = earlier.journal.held[peer].size
+  (message.acknowledgment.stamp <= earlier.latest[peer].stamp
+      or @latest[peer] == message.acknowledgment)
+    and (not message.wants_reply or @owes(peer))
+    and (message.reports.first()?.number != needed or @journal.held[peer].size > needed)
+}
+
 // Takes in a message, which may be late, out of order or a repeat.
 pub fn Node.receive(edit self, message: Message) {
   require message.to == @journal.owner, message.from != @journal.owner
   require message.acknowledgment.counts.size == @latest.size
   proved require every report in message.reports { report.author == message.from }
   claim @kept_log_of(old self) and @journal.clock > message.acknowledgment.stamp
+  claim @has_taken_in(message, old self)
   claim every peer in 0..@latest.size {
     @latest[peer] == old @latest[peer]
       or (peer == message.from and @latest[peer] == message.acknowledgment)
-  }
-
-  // Newer word from the peer is kept, a question is answered, and the next report is saved.
-  claim if message.acknowledgment.stamp > old @latest[message.from].stamp {
-    @latest[message.from] == message.acknowledgment
-  }
-
-  claim if message.wants_reply { @owes(message.from) }
-  claim if message.reports.first() is some(first)
-      and first.number == old @journal.held[message.from].size {
-    first.number < @journal.held[message.from].size
   }
 
   // All that's new on the disk came in the message.
