@@ -11,6 +11,10 @@ pub type Script {
 }
   // Reports with equal stamps are ordered by id, which is only right if ids follow names.
   claim every id in 1..@names.size { @names[id - 1] < @names[id] }
+  claim @names.size > 0 and every cue in @cues { cue.device < @names.size }
+
+  // A run's deadline is counted from the last cue, so that has to be the latest.
+  claim every index in 1..@cues.size { @cues[index - 1].at <= @cues[index].at }
 
 pub table Problem | message: Str {
   unprintable     | "the line has a control character"

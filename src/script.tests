@@ -42,3 +42,25 @@ test refusal {
   "devices ann\n0:01 ann crash now"       => (2, :extra_text)
   "devices ann\n0:01 ann report \u{1B}[m" => (2, :unprintable)
 }
+
+// In the order of their bytes, which isn't the order that a dictionary or a person would choose.
+const names_in_order: List<Text> = ["Zoe", "ann", "ar10", "ar2", "Émile"]
+
+type Device = Int where 0 <= it < 5
+type Second = Int where 0 <= it <= 2
+data Line { second: Second, device: Device }
+
+test "each cue goes to its own device, and those with the same time stay in the order written" (
+  lines: List<Line>,
+) {
+  // The copies make the list long enough for an unstable sort to show.
+  var text = "devices ar2 Émile ann Zoe ar10\n", by_second = List.filled(3, List<Cue>())
+  for index, line in lines + lines + lines + lines {
+    text.add("0:0{line.second} {names_in_order[line.device]} report #{index}\n")
+    cue = Cue { at: line.second * 1s, device: line.device, action: :report("#{index}") }
+    by_second[line.second].push(cue)
+  }
+
+  script = parse(text)
+  expect script.names == names_in_order and script.cues == by_second.flat_map(cues => cues)
+}
