@@ -81,6 +81,20 @@ test "a bad script or option is refused" with scenarios {
   })
 }
 
+test "each mistake in a script is explained" with scenarios {
+  (input, message) = each(
+    ("devices", "line 1: expected `devices` and at least one name"),
+    ("devices ann ann", "line 1: two devices have the same name"),
+    ("devices ann\u{7}", "line 1: the line has a control character"),
+    ("devices ann\n1 ann crash", "line 2: expected a time such as 12:05 or 12:05.250"),
+    ("devices ann\n0:01 ann", "line 2: expected report, crash, restart, disconnect or reconnect"),
+    ("devices ann\n0:01 ann report", "line 2: the report has no text"),
+    ("devices ann\n0:01 ann crash now", "line 2: only a report takes text"),
+  )
+
+  with_tool(() => { expect run_command("-", input: input) == refusal(message) })
+}
+
 test "a finished match ends with the agreed log" with scenarios {
   input = "devices bob ann\n0:01 bob report Goal\n0:01 ann report Foul"
   with_tool(() => {

@@ -70,6 +70,19 @@ test "an acknowledged report waits for earlier ones that didn't fit in a message
   expect ann.release_all() == List<Text>.filled(8, "early") + ["late"]
 }
 
+test "a long backlog is fetched 32 reports at a time, without waiting for a resend" {
+  var ann = Node(Journal(0, 2)), bob = Node(Journal(1, 2))
+  for _ in 0..70 { bob.file("foul") }
+  for size in [32, 32, 6] {
+    batch = bob.message_for(0)
+    expect batch.reports.size == size
+    ann.receive(batch)
+    bob.receive(ann.message_for(1))
+  }
+
+  expect bob.drain() == [] and bob.release_all().size == 70
+}
+
 test "a repeated or overtaken message changes nothing, and isn't answered" {
   var ann = Node(Journal(0, 2)), bob = Node(Journal(1, 2))
   ann.file("foul")

@@ -1,5 +1,7 @@
 import ./faults { Conditions, Faults }
+import ./holdup { Holdup }
 import ./script
+import ./simulation { Entry }
 
 type Official = ann | bob | cy
 type Verb = report | crash | restart | disconnect | reconnect
@@ -39,6 +41,9 @@ test "a silent device with a complete log is blamed once its answer is needed" {
 test "every silent device that's behind is blamed, in order of name" {
   expect blamed_after("0:01 cy crash; 0:02 ann disconnect; 0:03 bob report foul") == ["ann", "cy"]
   expect blamed_after("0:01 cy crash; 0:02 ann disconnect; 0:03 ann report foul") == ["ann", "cy"]
+
+  // Ann is only waiting for Cy, and Bob is behind only with his own log.
+  expect blamed_after("0:01 cy crash; 0:02 ann report foul; 0:03 bob crash") == ["bob", "cy"]
 }
 
 test "a run that doesn't finish blames someone, and only devices that were left silent" (
@@ -58,8 +63,92 @@ test "a run that doesn't finish blames someone, and only devices that were left 
 
   conditions = Conditions { loss: 20.0, repeat: 20.0, delay: 50ms, crash: 0.0, downtime: 1ms }
   var run = Simulation(script.parse(text), Faults(conditions, seed), 30s)
-  while run.step() is not none {}
+  var announced = List<Holdup?>.filled(3, none)
+  while run.step() is some(entries) {
+    for entry in entries {
+      if entry.happening is :waiting(holdup) { announced[entry.device] = holdup }
+    }
+  }
 
   expect culprits(run).is_empty() == is_complete(run)
   expect culprits(run).all(id => is_down[id] or is_cut_off[id])
+
+  // Each wait that has lasted was also announced as the run went on.
+  for id in 0..3 {
+    if not is_down[id] and run.holdup_of(id) is some(holdup) { expect announced[id] == holdup }
+  }
+}
+
+const names: List<Text> = ["ann", "bob", "cy"]
+
+// What a spectator could work out from a run's timeline, without looking inside any device.
+type Spectator {
+  filed: List<Report> = [],
+  unfiled: List<(NodeId, Text)> = [],
+  released: List<(NodeId, Report)> = [],
+  is_down: [Bool; 3] = [false; 3],
+}
+
+fn Spectator.watch(edit self, entry: Entry) {
+  id = entry.device
+  match entry.happening {
+    :noted(text) => @unfiled.push((id, text))
+    :filed(report) => {
+      @filed.push(report)
+      @unfiled.retain(note => note != (id, report.text))
+    }
+    :released(_, report) => @released.push((id, report))
+    :crashed | :restarted => @is_down[id] = entry.happening is :crashed
+    else => {}
+  }
+}
+
+// The summary's table of reports, with single spaces between the columns.
+fn Spectator.rows(self) -> List<Text> {
+  var rows = List<Text>()
+  for index, report in @filed.sorted_by(report => (report.stamp, report.author)) {
+    count = @released.count(release => release.1 == report)
+    (place, by) = if count == 0 {
+      (copy "-", copy "nobody")
+    } else {
+      ("{index + 1}", "{count} of 3")
+    }
+
+    rows.push("{place} {report.stamp} {names[report.author]} {by} {report.text}")
+  }
+
+  rows + @unfiled.sorted_by(note => note.0).map(((id, text)) => "- - {names[id]} not filed {text}")
+}
+
+test "wherever a run is cut off, its summary agrees with its timeline" (
+  lines: List<Line>,
+  seed: u64,
+  overtime_ms: u8,
+) {
+  var text = "devices ann bob cy\n0:00 cy report incident\n"
+  for index, line in lines {
+    start = "0:00.{line.ms.zero_pad(3)} {line.official.name}"
+    text.add("{start} report incident {index}\n")
+    if line.verb != :report { text.add("{start} {line.verb.name}\n") }
+  }
+
+  conditions = Conditions { loss: 10.0, repeat: 10.0, delay: 20ms, crash: 15.0, downtime: 300ms }
+  overtime = (1 + 4 * Int(overtime_ms)) * 1ms
+  var run = Simulation(script.parse(text), Faults(conditions, seed), overtime)
+  var spectator = Spectator {}
+  while run.step() is some(entries) {
+    for entry in entries { spectator.watch(entry) }
+  }
+
+  shown = describe(run, Tally(), names).lines().map(line => line.words().list().join(" "))
+  expect shown.filter(line => line.contains("incident")) == spectator.rows()
+
+  is_finished = spectator.released.size == 3 * (lines.size + 1)
+  expect is_complete(run) == is_finished and culprits(run).is_empty() == is_finished
+  if is_finished { return }
+  for id, name in names {
+    start = "{name} released {spectator.released.count(release => release.0 == id)} "
+    row = shown.first_where(line => line.starts_with(start)) else panic("each device has a row")
+    expect (row == "{start}is down") == spectator.is_down[id]
+  }
 }
