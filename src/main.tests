@@ -199,6 +199,24 @@ test "a run shows what became of each message, and counts them" with scenarios {
   })
 }
 
+test "each release is printed with its place in the agreed log" (seed: u8) with scenarios {
+  with_tool(() => {
+    lines = run_command("derby --seed {seed}").stdout.lines()
+    var agreed = List<Text>()
+    for line in lines {
+      if line.words().list() is [place, stamp, author, "4", "of", "4", ..] {
+        agreed.push("{stamp}/{author} as #{place}")
+      }
+    }
+
+    expect agreed.size == 6
+    for name in ["assistant1", "assistant2", "fourth", "referee"] {
+      own = lines.filter(line => line.words().get(1) == name)
+      expect own.filter_map(line => line.cut_text("  releases ").1).map(text => copy text) == agreed
+    }
+  })
+}
+
 test "showing less of a run leaves out lines, and changes nothing else" with scenarios {
   with_tool(() => {
     everything = run_command("derby --show messages").stdout

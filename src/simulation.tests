@@ -54,6 +54,24 @@ test "a random reboot doesn't bring back a device that the script has since cras
     == [Entry { at: 1ms, device: 1, happening: :crashed }]
 }
 
+test "a random crash isn't cut short by the reboot that was planned for an earlier one" (
+  seed: u64,
+) {
+  // The script brings Bob back early, and he crashes again at the next message.
+  fragile = Conditions { ..calm, crash: 100.0, downtime: 1m }
+  text = "devices ann bob\n0:00 ann report foul\n0:00.002 bob restart"
+  var simulation = Simulation(script.parse(text), Faults(fragile, seed), 5m)
+  var power_before = Power.on
+  while simulation.step() is not none {
+    power = simulation.devices[1].power
+    if power_before is :rebooting(until) and power == :on and simulation.now > 2ms {
+      expect simulation.now == until
+    }
+
+    power_before = power
+  }
+}
+
 test "each cause of a wait is announced once, when it has lasted about 2 seconds" {
   run = Run("""
     devices ann bob
