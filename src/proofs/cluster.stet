@@ -100,10 +100,10 @@ proof fn release_keeps_consistency(before: [Node], after: [Node], id: Size, repo
     if is_genuine(message, before) { is_genuine(message, after) }
   }
 
-  growth_keeps_messages(before, after, id)
-
   // Each earlier release was ahead of all the author's unreleased reports, and this is one of them.
   prove has_waited_for(before[id].journal, before[report.author].journal)
+
+  // So the report belongs at the end of the log.
   prove every earlier in before[id].journal.log { earlier.precedes(report) }
   prove is_in_order(after[id].journal.log)
   prove every peer in 0..after.size { has_waited_for(after[id].journal, after[peer].journal) } by {
@@ -130,6 +130,4 @@ proof fn released_counts_what_is_in_the_log(cluster: Cluster, id: NodeId, author
   claim every number, report in cluster.filed_by(author) {
     cluster.log(id).has(report) == (number < cluster.nodes[id].journal.released[author])
   }
-
-  prove knows_the_truth(cluster.nodes[id], cluster.nodes[author].journal)
 }
