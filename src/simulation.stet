@@ -26,6 +26,9 @@ pub data Device {
 }
 
 pub fn Device.status(self) -> Status {
+  claim (result == :down) == (@power is :off | :rebooting(_))
+  claim (result == :running) == (@power is :on and @is_connected)
+
   if @power != :on { :down } else if @is_connected { :running } else { :disconnected }
 }
 
