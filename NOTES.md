@@ -30,4 +30,8 @@
 - A wait is announced once the same cause has lasted for four resends, which is about 2 seconds.
 - If a peer can't acknowledge a report because its silent author never delivered it, the author is
   blamed. A running peer is blamed only if nothing silent explains its missing answer.
+- An unfinished run also blames a silent device that has something left to file or release. A silent
+  device that has released everything is blamed only if a device that's on needs its answer.
+- The summary's `lost` includes what a disconnected device sent, but not what a silent one missed.
+  Its crashes include the script's. `--repeat` is the chance for each message that isn't lost.
 - The counts after `holds`, in `--show messages`, are for each device in order of name.

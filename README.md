@@ -55,21 +55,49 @@ They're in src/node.stet and src/journal.stet.
 
 ## What's proved
 These hold for any number of devices, after any sequence of filings, losses, delays, repeats and
-crashes (src/guarantees.stet, and the claims in src/cluster.stet and src/node.stet):
+crashes.
 
+**The logs** (src/guarantees.stet, and the claims in src/cluster.stet and src/node.stet)
 - Any two logs are the same, or one is the start of the other.
-- A log is in order of stamp and then of device, and has no report twice. Devices are numbered in
-  order of name.
+- A log is in order of stamp and then of device number, and has no report twice.
 - A log only ever grows at its end, even across a crash.
 - A log holds only reports that were filed, unchanged, and never passes over an earlier one.
 - A device releases a report only when every other device has acknowledged it with a higher stamp,
   and by then the report is on every device's disk.
+- A new report has a higher stamp than every report that its device already holds.
 
-The proofs are about steps that finish, so they don't rule out a panic. They take the simulated disk
-as it is: a write is all or nothing, and is never lost. Messages aren't corrupted or forged.
+**Faults** (src/cluster.stet and src/recovery.stet)
+- A crash keeps a device's disk, and wipes out its acknowledgments and its unsent messages.
+- No faults can leave the devices stuck. From any state, there's an order of resends, deliveries and
+  releases that ends with every filed report in every log. That a run's own timers and random network
+  get there is only tested.
+- No message or fault makes a device's rules panic, unless a stamp or a count of messages passes 2^63.
+
+**Blame** (src/holdup.stet and src/summary.stet)
+- Whenever a log's next report can't be released, some device is blamed. A silent peer that owes an
+  answer always is. A running device is blamed only if it owes an answer, and nothing silent explains
+  that.
+- A run ends by blaming just those that hold up the log of a device that's on, and the silent devices
+  that have something left to file or release.
+- A run counts as complete just when every log has every filed report, and no official has one left
+  to file.
+
+**Where the proofs stop.** They take the simulated disk as it is: a write is all or nothing, and is
+never lost. Messages aren't corrupted or forged, and memory doesn't run out. They cover what each
+step does, and not when the simulation takes it. They end at the list of devices to blame, and the
+answer to whether a run is complete, so they don't cover the words printed or the exit code. Outside
+the devices' rules, they don't rule out a panic.
+
+A script's cues are proved to be in order of time. That its devices are numbered in order of name is
+checked each time that one is read.
 
 ## What's only tested
-- That every report is released in the end, once all devices are running and messages get through.
-- That a run blames the right device.
-- Reading a script, playing it on the cluster, the rates of faults, and all that's printed.
+- That a run releases every report in the end, once all devices are running and messages get through.
+- That the simulation does what its timeline says. Generated matches check that each copy of a
+  message arrives once and in time, that a silent device gets nothing in or out, that stamps follow
+  Lamport's rules, and that a release follows acknowledgments received since the last crash.
+- When a wait is announced, the reasons given for it, and that an unfinished run always blames someone.
+- That each option has its own effect, at about the rate that was asked for.
+- Reading a script, the exit code, and what's printed. The summary's reports, and its counts of
+  messages and crashes, are compared with the timeline.
 - Large runs: 100,000 reports, 30 devices, and a day of silence (test/long_match.sh).
