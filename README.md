@@ -74,9 +74,9 @@ crashes.
 - No message or fault makes a device's rules panic, unless a stamp or a count of messages passes 2^63.
 
 **Blame** (src/holdup.stet and src/summary.stet)
-- Whenever a log's next report can't be released, some device is blamed. A silent peer that owes an
-  answer always is. A running device is blamed only if it owes an answer, and nothing silent explains
-  that.
+- If a device is on and can't release its next report, asking who's to blame always names someone. A
+  silent peer that owes it an answer is always named. A running device is named only if it owes an
+  answer, and nothing silent explains that.
 - A run ends by blaming just those that hold up the log of a device that's on, and the silent devices
   that have something left to file or release.
 - A run counts as complete just when every log has every filed report, and no official has one left
