@@ -281,3 +281,14 @@ test "options that are left out have their usual values" with scenarios {
     expect run_command("abandoned") == run_command("abandoned --overtime 10m --show events")
   })
 }
+
+test "a network that loses nothing isn't blamed for devices that keep crashing" with scenarios {
+  options = "--loss 0 --repeat 0 --delay 1ms --crash 100 --downtime 1ms --show summary"
+  with_tool(() => {
+    run = run_command(
+      "- {options} --overtime 10001ms",
+      input: "devices ann bob\n0:00 ann report Foul",
+    )
+    expect run.exit_code == 1 and not run.stdout.contains("messages late or lost")
+  })
+}
