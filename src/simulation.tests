@@ -329,3 +329,37 @@ test "in any match, a release follows an acknowledgment from each peer since the
     }
   }
 }
+
+type CrashRate = Int where 0 <= it <= 40
+
+test "on a perfect network, messages are only called late while one is really on its way" (
+  lines: List<Line>,
+  seed: u64,
+  crash: CrashRate,
+) {
+  text = script_of(lines.filter(line => line.verb != :disconnect))
+  conditions = Conditions { ..calm, crash: F64(crash), downtime: 1s }
+  var simulation = Simulation(script.parse(text), Faults(conditions, seed), 10s)
+  var received = List<Message>()
+  while simulation.step() is some(entries) {
+    for entry in entries {
+      if entry.happening is :received(message) { received.push(message) }
+    }
+
+    in_flight = simulation.cluster.in_flight.values()
+    for waiter, device in simulation.devices {
+      if device.power != :on { continue }
+      Holdup { report, obstacles, culprits } = simulation.holdup_of(waiter) else continue
+      for (peer, status) in culprits {
+        if status != :running { continue }
+        expect in_flight.any(message => message.from == peer or message.to == peer)
+
+        // An acknowledgment that arrived wasn't late or lost, even if the waiter has forgotten it.
+        expect not obstacles.has((peer, :not_acknowledged)) or not received.any(message => {
+          (message.from, message.to) == (peer, waiter)
+            and message.acknowledgment.counts[report.author] > report.number
+        })
+      }
+    }
+  }
+}
