@@ -29,7 +29,9 @@
   a comment only at the start of a line, so a report can mention "#7".
 - A wait is announced once the same cause has lasted for four resends, which is about 2 seconds.
 - If a peer can't acknowledge a report because its silent author never delivered it, the author is
-  blamed. A running peer is blamed only if nothing silent explains its missing answer.
+  blamed. A running peer is blamed only if nothing silent or recovering explains its missing answer.
+- For 2 seconds after a restart, a device is "recovering from a crash". It works as usual, but it's
+  blamed for a missing answer that nothing silent explains, even one that it's waiting for itself.
 - An unfinished run also blames a silent device that has something left to file or release. A silent
   device that has released everything is blamed only if a device that's on needs its answer.
 - The summary's `lost` includes what a disconnected device sent, but not what a silent one missed.

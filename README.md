@@ -76,7 +76,7 @@ crashes.
 **Blame** (src/holdup.stet and src/summary.stet)
 - If a device is on and can't release its next report, asking who's to blame always names someone. A
   silent peer that owes it an answer is always named. A running device is named only if it owes an
-  answer, and nothing silent explains that.
+  answer, and no device that's silent or recovering from a crash explains that.
 - A run ends by blaming just those that hold up the log of a device that's on, and the silent devices
   that have something left to file or release.
 - A run counts as complete just when every log has every filed report, and no official has one left

@@ -3,7 +3,14 @@
 import ./node { Node, Obstacle }
 import ./report { NodeId, Report }
 
-pub type Status = running | disconnected | down
+// A device that's recovering is on and connected, but has only just restarted, so it may still be
+// making up for the answers that it missed or forgot.
+pub table Status | label: Str {
+  running        | "running"
+  recovering     | "recovering from a crash"
+  disconnected   | "disconnected"
+  down           | "down"
+}
 
 pub data Holdup {
   report: Report,                       // The next in line.
@@ -18,8 +25,8 @@ pub spec fn is_needed(nodes: [Node], waiter: Int, peer: Int, report: Report, id:
     or (id == report.author and nodes[peer].journal.held[report.author].size <= report.number)
 }
 
-// A missing answer is blamed on the silent devices that it needs, or if there are none, on the peer
-// that owes it.
+// A missing answer is blamed on the silent devices that it needs. Failing that, it's blamed on
+// those that are recovering, and failing that, on the peer that owes it.
 pub spec fn is_to_blame(
   nodes: [Node],
   statuses: [Status],
@@ -29,12 +36,17 @@ pub spec fn is_to_blame(
   id: Int,
 ) -> Bool {
   nodes[waiter].waits_for(peer, report)
-    and if statuses[id] == :running {
-      id == peer and every other in 0..nodes.size {
+    and is_needed(nodes, waiter, peer, report, id)
+    and match statuses[id] {
+      :disconnected | :down => true
+      :recovering => every other in 0..nodes.size {
+        if is_needed(nodes, waiter, peer, report, other) {
+          statuses[other] is :running | :recovering
+        }
+      }
+      :running => id == peer and every other in 0..nodes.size {
         if is_needed(nodes, waiter, peer, report, other) { statuses[other] == :running }
       }
-    } else {
-      is_needed(nodes, waiter, peer, report, id)
     }
 }
 
@@ -56,13 +68,13 @@ pub fn find(nodes: [Node], statuses: [Status], waiter: NodeId) -> Holdup? {
   claim if result is some(holdup) {
     holdup.culprits.is_empty() == nodes[waiter].may_release(holdup.report)
       and every peer, status in statuses {
-        if status != :running and nodes[waiter].waits_for(peer, holdup.report) {
+        if status is :disconnected | :down and nodes[waiter].waits_for(peer, holdup.report) {
           holdup.culprits.has((peer, status))
         }
       }
   }
 
-  // A peer that has answered isn't blamed, unless it's the author and has gone silent.
+  // A peer that has answered isn't blamed, unless it's the author and is silent or recovering.
   claim if result is some(holdup) {
     every (id, status) in holdup.culprits {
       nodes[waiter].waits_for(id, holdup.report)
@@ -84,9 +96,10 @@ pub fn find(nodes: [Node], statuses: [Status], waiter: NodeId) -> Holdup? {
     // Both ends have to be reachable. So does the author, if the peer still needs the report.
     has_report = report.number < node.journal.held[report.author].size
     needed: List<NodeId> = if has_report { [waiter, peer] } else { [waiter, peer, report.author] }
-    silent = needed.filter(id => statuses[id] != :running)
-    for id in silent { is_blamed[id] = true }
-    if silent.is_empty() { is_blamed[peer] = true }
+    var suspects = needed.filter(id => statuses[id] is :disconnected | :down)
+    if suspects.is_empty() { suspects = needed.filter(id => statuses[id] == :recovering) }
+    for id in suspects { is_blamed[id] = true }
+    if suspects.is_empty() { is_blamed[peer] = true }
   }
 
   var culprits = List<(NodeId, Status)>()

@@ -18,11 +18,14 @@ test "a peer that can't acknowledge what its silent author never delivered isn't
 }
 
 test culprits {
-  [:running, :running, :running], 0      => [(1, :running)]
-  [:running, :down, :running], 0         => [(1, :down)]
-  [:running, :disconnected, :down], 0    => [(1, :disconnected), (2, :down)]
-  [:running, :running, :disconnected], 2 => [(2, :disconnected)]
-  [:running, :running, :down], 1         => none
+  [:running, :running, :running], 0       => [(1, :running)]
+  [:running, :down, :running], 0          => [(1, :down)]
+  [:running, :disconnected, :down], 0     => [(1, :disconnected), (2, :down)]
+  [:running, :running, :disconnected], 2  => [(2, :disconnected)]
+  [:recovering, :running, :running], 0    => [(0, :recovering)]
+  [:running, :recovering, :recovering], 0 => [(1, :recovering), (2, :recovering)]
+  [:recovering, :down, :running], 0       => [(1, :down)]
+  [:running, :running, :down], 1          => none
 }
 
 test "a peer that has the report is blamed for its own answer, even if the author is down" {

@@ -290,5 +290,7 @@ test "a network that loses nothing isn't blamed for devices that keep crashing" 
       input: "devices ann bob\n0:00 ann report Foul",
     )
     expect run.exit_code == 1 and not run.stdout.contains("messages late or lost")
+    expect run.stdout.lines().last()
+      == "Held up by ann (recovering from a crash), bob (recovering from a crash)."
   })
 }

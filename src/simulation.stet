@@ -13,23 +13,32 @@ const resend_interval = 500ms
 // or has lost one message, isn't blamed.
 const resends_before_announcing = 4
 
+// For this long after a restart, a missing answer is put down to the crash and not to the network.
+const recovery_time = 2s
+
 // A device that crashed at random comes back by itself. One that's off waits for the script.
 pub type Power = on | rebooting(until: Duration) | off
 
 pub data Device {
   power: Power = :on,
   is_connected: Bool = true,
+  recovering_until: Duration = 0s,
   notebook: List<Text> = [],  // What the official has to file once the device is running again.
   is_timer_set: Bool = false,
   holdup: Holdup? = none,   // As it was at the last resend.
   holdup_resends: Int = 0,  // How many resends in a row have found that same holdup.
 }
 
-pub fn Device.status(self) -> Status {
-  claim (result == :down) == (@power is :off | :rebooting(_))
-  claim (result == :running) == (@power is :on and @is_connected)
+pub fn Device.is_reachable(self) -> Bool { @power == :on and @is_connected }
 
-  if @power != :on { :down } else if @is_connected { :running } else { :disconnected }
+pub fn Device.status(self, now: Duration) -> Status {
+  claim (result == :down) == (@power is :off | :rebooting(_))
+  claim (result == :disconnected) == (@power is :on and not @is_connected)
+  claim (result == :running) == (@power is :on and @is_connected and now >= @recovering_until)
+
+  if @power != :on { return :down }
+  if not @is_connected { return :disconnected }
+  if now < @recovering_until { :recovering } else { :running }
 }
 
 pub type Happening =
@@ -132,7 +141,7 @@ fn Simulation.file(edit self, id: NodeId, text: Str) {
 fn Simulation.arrive(edit self, packet: PacketId) {
   message = @cluster.in_flight.get(packet) else panic("each packet arrives once")
   id = message.to
-  if @devices[id].status() != :running {
+  if not @devices[id].is_reachable() {
     @record(id, :missed(message))
     @cluster.lose(packet)
     return
@@ -169,7 +178,7 @@ fn Simulation.announce_wait(edit self, id: NodeId) {
 // The waiter has a report next in line, and this device is to blame for an answer that it needs.
 pub spec fn Simulation.is_blamed_by(self, waiter: Int, id: Int) -> Bool {
   nodes = @cluster.nodes
-  statuses = @devices.map(device => device.status())
+  statuses = @devices.map(device => device.status(@now))
   0 <= id < nodes.size
     and nodes[waiter].journal.next_in_line() is some(report)
     and any peer in 0..nodes.size {
@@ -184,7 +193,7 @@ pub fn Simulation.holdup_of(self, id: NodeId) -> Holdup? {
       == (result is some(found) and any (culprit, _) in found.culprits { culprit == other })
   }
 
-  holdup.find(@cluster.nodes, @devices.map(device => device.status()), id)
+  holdup.find(@cluster.nodes, @devices.map(device => device.status(@now)), id)
 }
 
 fn Simulation.crash(edit self, id: NodeId, power: Power) {
@@ -198,6 +207,7 @@ fn Simulation.crash(edit self, id: NodeId, power: Power) {
 
 fn Simulation.restart(edit self, id: NodeId) {
   @devices[id].power = :on
+  @devices[id].recovering_until = @now + recovery_time
   @record(id, :restarted)
   @cluster.resend(id)
   @run_node(id)

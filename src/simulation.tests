@@ -340,10 +340,13 @@ test "on a perfect network, messages are only called late while one is really on
   text = script_of(lines.filter(line => line.verb != :disconnect))
   conditions = Conditions { ..calm, crash: F64(crash), downtime: 1s }
   var simulation = Simulation(script.parse(text), Faults(conditions, seed), 10s)
-  var received = List<Message>()
+  var received = List<Message>(), offered = Set<(NodeId, NodeId, Int)>()
   while simulation.step() is some(entries) {
     for entry in entries {
       if entry.happening is :received(message) { received.push(message) }
+      if entry.happening is :sent(message, _) {
+        for report in message.reports { offered.add((message.to, report.author, report.number)) }
+      }
     }
 
     in_flight = simulation.cluster.in_flight.values()
@@ -352,14 +355,35 @@ test "on a perfect network, messages are only called late while one is really on
       Holdup { report, obstacles, culprits } = simulation.holdup_of(waiter) else continue
       for (peer, status) in culprits {
         if status != :running { continue }
-        expect in_flight.any(message => message.from == peer or message.to == peer)
+
+        // A report that didn't fit in a message is late too, until the next resend.
+        is_unacknowledged = obstacles.has((peer, :not_acknowledged))
+        was_offered = if is_unacknowledged {
+          offered.has((peer, report.author, report.number))
+        } else {
+          offered.has((waiter, peer, simulation.cluster.nodes[waiter].journal.held[peer].size))
+        }
+
+        expect not was_offered
+          or in_flight.any(message => message.from == peer or message.to == peer)
 
         // An acknowledgment that arrived wasn't late or lost, even if the waiter has forgotten it.
-        expect not obstacles.has((peer, :not_acknowledged)) or not received.any(message => {
+        expect not is_unacknowledged or not received.any(message => {
           (message.from, message.to) == (peer, waiter)
             and message.acknowledgment.counts[report.author] > report.number
         })
       }
     }
   }
+}
+
+test "a missing answer is put down to a restart for 2 seconds, and then to the network" {
+  (id, name) = each((0, "ann"), (1, "bob"))
+  (overtime, is_recovering) = each((1999ms, true), (2s, false))
+  match_script = script.parse("devices ann bob\n0:00 ann report foul\n0:10 {name} restart")
+  var simulation = Simulation(match_script, Faults(Conditions { ..calm, loss: 100.0 }, 1), overtime)
+  while simulation.step() is not none {}
+
+  culprit: (NodeId, Status) = if is_recovering { (id, :recovering) } else { (1, :running) }
+  expect simulation.holdup_of(0)?.culprits == [culprit]
 }

@@ -51,15 +51,19 @@ pub fn describe(run: Simulation, tally: Tally, names: [Text]) -> Text {
   } else {
     states = List.filled_by(names.size, id => device_row(run, id, names))
     text.add("{unicode.format_table(states, [])}\n")
-    blamed = culprits(run).map(id => timeline.describe_culprit(names[id], run.devices[id].status()))
+    blamed = culprits(run).map(id => {
+      timeline.describe_culprit(names[id], run.devices[id].status(run.now))
+    })
+
     text.add("Held up by {blamed.join(", ")}.")
   }
 
   text
 }
 
-// A device holds up its own log if it's silent and has something left to file or release. It holds
-// up the log of any device that's on, if it's to blame for an answer that the next report needs.
+// A device holds up its own log if it's down or disconnected, and has something left to file or
+// release. It holds up the log of any device that's on, if it's to blame for an answer that the
+// next report needs.
 pub spec fn holds_up(run: Simulation, id: Int, waiter: Int) -> Bool {
   device = run.devices[waiter]
   is_stalled = (device.power != :on or not device.is_connected)
@@ -95,7 +99,7 @@ fn culprits_for(run: Simulation, waiter: NodeId) -> List<NodeId> {
     blamed = holdup.culprits.map(((id, _)) => id)
   }
 
-  if device.status() != :running and is_behind(run, waiter) { blamed.push(waiter) }
+  if not device.is_reachable() and is_behind(run, waiter) { blamed.push(waiter) }
   blamed
 }
 
@@ -137,7 +141,7 @@ fn device_row(run: Simulation, id: NodeId, names: [Text]) -> List<Text> {
   state = if device.power == :on and run.holdup_of(id) is some(holdup) {
     timeline.describe_holdup(holdup, names)
   } else {
-    "is {device.status().name}"
+    "is {device.status(run.now).label}"
   }
 
   [names[id], "released {run.cluster.nodes[id].journal.log.size}", state]

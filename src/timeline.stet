@@ -54,7 +54,7 @@ pub fn describe_holdup(holdup: Holdup, names: [Text]) -> Text {
 pub fn describe_culprit(name: Str, status: Status) -> Text {
   match status {
     :running => "{name} (messages late or lost)"
-    :disconnected | :down => "{name} ({status.name})"
+    :recovering | :disconnected | :down => "{name} ({status.label})"
   }
 }
 
