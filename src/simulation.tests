@@ -387,3 +387,18 @@ test "a missing answer is put down to a restart for 2 seconds, and then to the n
   culprit: (NodeId, Status) = if is_recovering { (id, :recovering) } else { (1, :running) }
   expect simulation.holdup_of(0)?.culprits == [culprit]
 }
+
+test "a device that's down for a minute is announced, even by one whose radio keeps cutting out" {
+  var text = "devices ann bob\n0:00 bob crash\n0:00 ann report foul\n1:00 bob restart\n"
+  for second in 1..59 {
+    verb = if second % 2 == 1 { "disconnect" } else { "reconnect" }
+    text.add("0:{second.zero_pad(2)} ann {verb}\n")
+  }
+
+  run = Run(text)
+  first = run.entries.first_where(entry => {
+    entry.happening is :waiting(wait) and wait.culprits.has((1, :down))
+  })
+
+  expect first?.at == 2s
+}
