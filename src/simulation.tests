@@ -402,3 +402,40 @@ test "a device that's down for a minute is announced, even by one whose radio ke
 
   expect first?.at == 2s
 }
+
+test "in any match, a wait or a cause that lasts 2 seconds is announced, whatever else changes" (
+  lines: List<Line>,
+  seed: u64,
+  is_stormy: Bool,
+) {
+  faults = Faults(if is_stormy { stormy } else { calm }, seed)
+  var simulation = Simulation(script.parse(script_of(lines)), faults, 10s)
+
+  // These are all Ann's. `since` has when her wait began, under none, and when each cause did.
+  var announced: Holdup? = none, announced_at = 0s
+  var since = Map<(Report, (NodeId, Status)?), Duration>()
+  while simulation.step() is some(entries) {
+    for entry in entries {
+      if entry.device == 0 and entry.happening is :waiting(wait) {
+        // The timeline isn't flooded either.
+        expect wait != announced and entry.at - announced_at >= 2s
+        announced = wait
+        announced_at = entry.at
+      }
+    }
+
+    earlier = replace(edit since, Map())
+    if simulation.devices[0].power != :on { continue }
+    wait = simulation.holdup_of(0) else continue
+    var causes = wait.culprits.map(culprit => some(culprit))
+    causes.push(none)
+    for cause in causes {
+      start = earlier.get((wait.report, cause)) else simulation.now
+      since[(wait.report, cause)] = start
+      if simulation.now - start <= 2s { continue }
+      expect announced is some(latest)
+        and latest.report == wait.report
+        and (cause is none or latest.culprits.any(culprit => culprit == cause))
+    }
+  }
+}
