@@ -27,7 +27,8 @@
 - Script lines may be in any order of time. Those with the same time happen in the order written.
 - A name is one word. A tab counts as a space, and any other control character is refused. `#` begins
   a comment only at the start of a line, so a report can mention "#7".
-- A wait is announced once the same cause has lasted for four resends, which is about 2 seconds.
+- A wait is announced once the same report has waited for four resends, which is about 2 seconds. It's
+  announced again whenever what was said has been out of date for that long, even if it keeps changing.
 - If a peer can't acknowledge a report because its silent author never delivered it, the author is
   blamed. A running peer is blamed only if nothing silent or recovering explains its missing answer.
 - For 2 seconds after a restart, a device is "recovering from a crash". It works as usual, but it's

@@ -9,8 +9,7 @@ import ./script { Cue, Script }
 
 const resend_interval = 500ms
 
-// A holdup has to last this long to be announced, so that a device that has only just come back,
-// or has lost one message, isn't blamed.
+// A wait, or a change in its cause, has to last this long to be announced. Most are over sooner.
 const resends_before_announcing = 4
 
 // For this long after a restart, a missing answer is put down to the crash and not to the network.
@@ -25,8 +24,9 @@ pub data Device {
   recovering_until: Duration = 0s,
   notebook: List<Text> = [],  // What the official has to file once the device is running again.
   is_timer_set: Bool = false,
-  holdup: Holdup? = none,   // As it was at the last resend.
-  holdup_resends: Int = 0,  // How many resends in a row have found that same holdup.
+  awaited: Report? = none,  // The next in line, at the last resend.
+  announced: Holdup? = none,
+  unannounced_resends: Int = 0,  // How many in a row, for that report, found some other holdup.
 }
 
 pub fn Device.is_reachable(self) -> Bool { @power == :on and @is_connected }
@@ -167,12 +167,19 @@ fn Simulation.ring_timer(edit self, id: NodeId) {
   @announce_wait(id)
 }
 
+// Says what the holdup is, once the last announcement has been out of date for long enough. It
+// doesn't wait for the holdup to settle, since it may never do so.
 fn Simulation.announce_wait(edit self, id: NodeId) {
   current = @holdup_of(id) else return
   edit device = @devices[id]
-  device.holdup_resends = if device.holdup == current { device.holdup_resends + 1 } else { 1 }
-  device.holdup = current
-  if device.holdup_resends == resends_before_announcing { @record(id, :waiting(current)) }
+  earlier_resends = if device.awaited == current.report { device.unannounced_resends } else { 0 }
+  device.unannounced_resends = if device.announced == current { 0 } else { earlier_resends + 1 }
+  device.awaited = current.report
+  if device.unannounced_resends < resends_before_announcing { return }
+
+  device.announced = current
+  device.unannounced_resends = 0
+  @record(id, :waiting(current))
 }
 
 // The waiter has a report next in line, and this device is to blame for an answer that it needs.
