@@ -439,3 +439,9 @@ test "in any match, a wait or a cause that lasts 2 seconds is announced, whateve
     }
   }
 }
+
+test "a run doesn't go on for a reboot that the script has called off" {
+  fragile = Conditions { ..calm, crash: 100.0, downtime: 1h }
+  run = Run("devices ann bob\n0:00 ann report foul\n0:01 ann crash\n0:01 bob crash", fragile)
+  expect run.simulation.now == 1s
+}
