@@ -445,3 +445,29 @@ test "a run doesn't go on for a reboot that the script has called off" {
   run = Run("devices ann bob\n0:00 ann report foul\n0:01 ann crash\n0:01 bob crash", fragile)
   expect run.simulation.now == 1s
 }
+
+test "in any match, a run ends within a resend of having nothing left to do" (
+  lines: List<Line>,
+  seed: u64,
+  is_abandoned: Bool,
+) {
+  var text = script_of(lines)
+  if is_abandoned {
+    for official in Official.all { text.add("0:30 {official.name} crash\n") }
+  }
+
+  fragile = Conditions { ..stormy, downtime: 1m }
+  var simulation = Simulation(script.parse(text), Faults(fragile, seed), 1m)
+  var last_entry_at = 0s
+  while simulation.step() is some(entries) {
+    if entries.last() is some(entry) { last_entry_at = entry.at }
+  }
+
+  var is_busy = not simulation.cluster.in_flight.is_empty()
+  for id, device in simulation.devices {
+    is_waiting = device.power == :on and simulation.holdup_of(id) is not none
+    if is_waiting or device.power is :rebooting(_) { is_busy = true }
+  }
+
+  expect if is_busy { simulation.now == 90s } else { simulation.now - last_entry_at <= 500ms }
+}
