@@ -91,6 +91,10 @@ pub fn Simulation.new(script: Script, take faults: Faults, overtime: Duration) -
 // Plays the next event, and returns what happened in it. Returns none once the run is over.
 pub fn Simulation.step(edit self) -> List<Entry>? {
   next = try @agenda.pop(is_sooner)
+
+  // The script may have crashed or restarted the device since its reboot was planned.
+  if next.event is :reboot(id) and @devices[id].power != :rebooting(next.at) { return [] }
+
   if next.at >= @deadline {
     @now = @deadline
     return none
@@ -101,7 +105,7 @@ pub fn Simulation.step(edit self) -> List<Entry>? {
     :cue(cue) => @play(cue)
     :arrival(packet) => @arrive(packet)
     :timer(id) => @ring_timer(id)
-    :reboot(id) => if @devices[id].power == :rebooting(@now) { @restart(id) }
+    :reboot(id) => @restart(id)
   }
 
   replace(edit @entries, [])
