@@ -87,3 +87,10 @@ test "a holdup names its culprits first, and then what's missing" {
     == "waits for ann (down), cy (messages late or lost): 7/ann isn't acknowledged by bob, di, "
       + "and may follow reports still to come from cy"
 }
+
+test "names line up by their width on screen" {
+  names: List<Text> = ["Zoe\u{308}", "ann", "主審"]
+  lines = List.filled_by(3, device => line(Entry { at: 0s, device, happening: :crashed }, names))
+  expect lines
+    == ["00:00.000  Zoe\u{308}   crashes", "00:00.000  ann   crashes", "00:00.000  主審  crashes"]
+}
