@@ -1,4 +1,5 @@
 // Puts what happens in a run into words. `names` has each device's name, by id.
+import unicode
 import ./holdup { Holdup, Status }
 import ./match_time
 import ./node { Message, Obstacle }
@@ -17,8 +18,8 @@ pub fn is_shown(happening: Happening, detail: Detail) -> Bool {
 }
 
 pub fn line(entry: Entry, names: [Text]) -> Text {
-  width = names.map(name => name.char_count()).max() else panic("a script has a device")
-  name = names[entry.device].pad_end(width)
+  width = names.map(name => unicode.display_width(name)).max() else panic("a script has a device")
+  name = unicode.pad_end(names[entry.device], width)
   "{match_time.format(entry.at)}  {name}  {describe(entry.happening, names)}"
 }
 
