@@ -64,3 +64,7 @@ test "each cue goes to its own device, and those with the same time stay in the 
   script = parse(text)
   expect script.names == names_in_order and script.cues == by_second.flat_map(cues => cues)
 }
+
+test "a comment can't hide a report behind a stray line break" {
+  expect refusal("devices ann\n# Second half\r45:00 ann report Goal\n") == (2, :unprintable)
+}
