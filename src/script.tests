@@ -68,3 +68,24 @@ test "each cue goes to its own device, and those with the same time stay in the 
 test "a comment can't hide a report behind a stray line break" {
   expect refusal("devices ann\n# Second half\r45:00 ann report Goal\n") == (2, :unprintable)
 }
+
+test "a control character or a line separator is refused inside any kind of line" {
+  lines: List<Text> = [
+    "# First",
+    "devices ann",
+    "# Second",
+    "0:01 ann report Goal",
+    "0:02 ann crash",
+  ]
+  for code in 0..=0x2029 {
+    if code is not (0..=8 | 0x0B..=0x1F | 0x7F..=0x9F | 0x2028 | 0x2029) { continue }
+    control = Char.of(u32(code)) else panic("it's a character")
+    for index, line in lines {
+      for at in 1..line.size {
+        var damaged = copy lines
+        damaged[index].insert(at, "{control}")
+        expect refusal(damaged.join("\n")) == (index + 1, :unprintable)
+      }
+    }
+  }
+}
