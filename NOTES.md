@@ -25,8 +25,8 @@
 - A random crash strikes after a message is saved and before it's answered. Its chance is for each
   message, so a cluster of hundreds needs a lower `--crash` to stay up long enough to finish.
 - Script lines may be in any order of time. Those with the same time happen in the order written.
-- A name is one word. A tab counts as a space, and any other control character is refused. `#` begins
-  a comment only at the start of a line, so a report can mention "#7".
+- A name is one word. A tab counts as a space, and any other control character is refused, even in a
+  comment. `#` begins a comment only at the start of a line, so a report can mention "#7".
 - A wait is announced once the same report has waited for four resends, which is about 2 seconds. It's
   announced again whenever what was said has been out of date for that long, even if it keeps changing.
 - If a peer can't acknowledge a report because its silent author never delivered it, the author is

@@ -33,9 +33,9 @@ pub fn parse(text: Str) -> Script {
   var names = List<Text>(), cues = List<Cue>()
   for index, raw_line in text.trim_prefix("\u{FEFF}").lines() {
     line = raw_line.replace("\t", " ").trim()
-    if line.is_empty() or line.starts_with("#") { continue }
     {
       if line.chars.any(c => c.is_unsafe_to_print()) { fail Problem.unprintable }
+      if line.is_empty() or line.starts_with("#") { continue }
       if names.is_empty() { names = parse_names(line) } else { cues.push(parse_cue(line, names)) }
     } catch problem {
       fail BadLine { line_number: index + 1, problem }
