@@ -115,6 +115,9 @@ pub fn Cluster.resend(edit self, id: NodeId) {
   require id < @nodes.size
   claim never panics
   claim @has_same_filings_as(old self)
+  claim every peer in 0..@nodes.size {
+    if (old @nodes[id]).needs_answer_from(peer) { @nodes[id].will_ask(peer) }
+  }
 
   @nodes[id].resend()
 }
@@ -142,6 +145,7 @@ pub fn Cluster.send_next(edit self, id: NodeId) -> PacketId? {
       and @has_same_packets_as(old self, except: packet)
   } else {
     @in_flight == old @in_flight
+      and every peer in 0..@nodes.size { not (old @nodes[id]).owes(peer) }
   }
 
   next = @nodes[id].next_message()

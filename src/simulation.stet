@@ -204,6 +204,14 @@ pub fn Simulation.holdup_of(self, id: NodeId) -> Holdup? {
       == (result is some(found) and any (culprit, _) in found.culprits { culprit == other })
   }
 
+  // Each culprit is given the status that it really has, and the report is the one that waits.
+  claim result?.report == @cluster.nodes[id].journal.next_in_line()
+  claim if result is some(found) {
+    every (culprit, status) in found.culprits {
+      culprit < @devices.size and status == @devices[culprit].status(@now)
+    }
+  }
+
   holdup.find(@cluster.nodes, @devices.map(device => device.status(@now)), id)
 }
 
