@@ -75,6 +75,13 @@ pub type Simulation {
 }
   claim @devices.size == @cluster.nodes.size
 
+  // The cluster's own claims would let a run swap it for a new or an earlier one, losing releases.
+  claim every method {
+    @cluster.nodes.size == old @cluster.nodes.size and every id in 0..@cluster.nodes.size {
+      (old @cluster).log(id).is_prefix_of(@cluster.log(id))
+    }
+  }
+
 // A node would wait forever for a silent peer, so the run is cut off `overtime` after its last cue.
 pub fn Simulation.new(script: Script, take faults: Faults, overtime: Duration) -> Simulation {
   var simulation = Simulation {
