@@ -337,6 +337,7 @@ test "on a perfect network, messages are only called late while one is really on
   seed: u64,
   crash: CrashRate,
 ) {
+  set_time_limit(120s)
   text = script_of(lines.filter(line => line.verb != :disconnect))
   conditions = Conditions { ..calm, crash: F64(crash), downtime: 1s }
   var simulation = Simulation(script.parse(text), Faults(conditions, seed), 10s)
@@ -349,7 +350,7 @@ test "on a perfect network, messages are only called late while one is really on
       }
     }
 
-    in_flight = simulation.cluster.in_flight.values()
+    in_flight = simulation.cluster.in_flight
     for waiter, device in simulation.devices {
       if device.power != :on { continue }
       Holdup { report, obstacles, culprits } = simulation.holdup_of(waiter) else continue
@@ -365,7 +366,7 @@ test "on a perfect network, messages are only called late while one is really on
         }
 
         expect not was_offered
-          or in_flight.any(message => message.from == peer or message.to == peer)
+          or in_flight.any((_, message) => message.from == peer or message.to == peer)
 
         // An acknowledgment that arrived wasn't late or lost, even if the waiter has forgotten it.
         expect not is_unacknowledged or not received.any(message => {
