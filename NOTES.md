@@ -6,6 +6,11 @@
 - May a log move at all while a device is silent? We release what the device had acknowledged before
   it went silent, once nothing earlier can be on its way. Everything else waits.
 - How do names compare? Byte by byte, so `Zoe` comes before `ann`, and `ar10` before `ar2`.
+- Should `#` begin a comment after the names? It doesn't, so `devices ann bob # both on` makes five
+  devices. The alternative is to refuse a name that starts with `#`, or to end the list there.
+- How many devices must it handle? We assume a few dozen. Memory grows with the cube of their number
+  (500 MB for 400), and with the usual options 150 finish and 200 don't. Hundreds would need smaller
+  messages, and acknowledgments that survive a crash.
 
 ## Rules that must always hold
 1. Every device releases the same reports in the same order. One log may lag, but never differs.
@@ -27,8 +32,9 @@
 - Script lines may be in any order of time. Those with the same time happen in the order written.
 - A name is one word. A tab counts as a space, and any other control character is refused, even in a
   comment. `#` begins a comment only at the start of a line, so a report can mention "#7".
-- A wait is announced once the same report has waited for four resends, which is about 2 seconds. It's
-  announced again whenever what was said has been out of date for that long, even if it keeps changing.
+- A wait is announced once the same report has waited for four resends, which is about 2 seconds,
+  even if the cause keeps changing. It's announced again when that has been out of date for as long.
+- Simulated time stops after about 36,000 years, which cuts short any overtime beyond that.
 - If a peer can't acknowledge a report because its silent author never delivered it, the author is
   blamed. A running peer is blamed only if nothing silent or recovering explains its missing answer.
 - For 2 seconds after a restart, a device is "recovering from a crash". It works as usual, but it's

@@ -25,7 +25,7 @@ The last one never finishes, because a device doesn't come back. It ends like th
 `7/assistant` is a report's stamp and author. Time is simulated, and the same seed gives the same run.
 A run ends when nothing is left to do, or `--overtime` after the script's last event. It exits with 0
 if every report was released everywhere, 1 if any is still waiting, and 2 for a bad script or option.
-`--help` lists the options.
+It exits with 101 if its output can't be written. `--help` lists the options.
 
 ## Scripts
 A script names the devices, and then says what happens to them. Pass `-` to read it from standard input.
@@ -57,10 +57,10 @@ They're in src/node.stet and src/journal.stet.
 These hold for any number of devices, after any sequence of filings, losses, delays, repeats and
 crashes.
 
-**The logs** (src/guarantees.stet, and the claims in src/cluster.stet and src/node.stet)
+**The logs** (src/guarantees.stet, and the claims in cluster.stet, node.stet and simulation.stet)
 - Any two logs are the same, or one is the start of the other.
 - A log is in order of stamp and then of device number, and has no report twice.
-- A log only ever grows at its end, even across a crash.
+- A log only ever grows at its end, at every step of a run, even across a crash.
 - A log holds only reports that were filed, unchanged, and never passes over an earlier one.
 - A device releases a report only when every other device has acknowledged it with a higher stamp,
   and by then the report is on every device's disk.
@@ -97,6 +97,9 @@ checked each time that one is read.
   message arrives once and in time, that a silent device gets nothing in or out, that stamps follow
   Lamport's rules, and that a release follows acknowledgments received since the last crash.
 - When a wait is announced, the reasons given for it, and that an unfinished run always blames someone.
+- That a device counts as recovering for 2 seconds after each restart, so that a perfect network isn't
+  blamed for a crash.
+- When a run ends.
 - That each option has its own effect, at about the rate that was asked for.
 - Reading a script, the exit code, and what's printed. The summary's reports, and its counts of
   messages and crashes, are compared with the timeline.
