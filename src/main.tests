@@ -95,6 +95,42 @@ test "each mistake in a script is explained" with scenarios {
   with_tool(() => { expect run_command("-", input: input) == refusal(message) })
 }
 
+const misplaced_comment = "a name can't begin with `#`, and a comment needs a line of its own"
+
+test "a remark among the devices is refused" with scenarios {
+  (input, line_number) = each(
+    ("devices ann bob # both on\n0:01 ann report Foul\n", 1),
+    ("# Cup tie\n\ndevices ann bob # ann is referee\n", 3),
+    ("devices\t#1 ann\n0:01 ann report Foul\n", 1),
+  )
+
+  with_tool(() => {
+    expect run_command("-", input: input) == refusal("line {line_number}: {misplaced_comment}")
+  })
+}
+
+test "a # may begin a line, come later in a name, or be anywhere in a report" with scenarios {
+  input = "  # A comment of its own\ndevices bob ar#2\n0:01 ar#2 report # 7 fouls #9\n"
+  with_tool(() => {
+    expect run_command("- {calm}", input: input) == CommandResult {
+      stdout: """
+        00:01.000  ar#2  files 1/ar#2: # 7 fouls #9
+        00:01.001  bob   releases 1/ar#2 as #1
+        00:01.002  ar#2  releases 1/ar#2 as #1
+
+        The run ended at 00:01.500.
+        Messages: 2 sent, 0 lost, 0 repeated. Crashes: 0.
+
+        #  stamp  author  released by  report
+        1      1  ar#2    2 of 2       # 7 fouls #9
+
+        Every device released the same 1 report.
+
+        """,
+    }
+  })
+}
+
 test "a finished match ends with the agreed log" with scenarios {
   input = "devices bob ann\n0:01 bob report Goal\n0:01 ann report Foul"
   with_tool(() => {
