@@ -13,12 +13,16 @@ pub type Script {
   claim every id in 1..@names.size { @names[id - 1] < @names[id] }
   claim @names.size > 0 and every cue in @cues { cue.device < @names.size }
 
+  // A remark never becomes a device.
+  claim every name in @names { not name.starts_with("#") }
+
   // A run's deadline is counted from the last cue, so that has to be the latest.
   claim every index in 1..@cues.size { @cues[index - 1].at <= @cues[index].at }
 
 pub table Problem | message: Str {
   unprintable     | "the line has a control character"
   no_devices      | "expected `devices` and at least one name"
+  comment_as_name | "a name can't begin with `#`, and a comment needs a line of its own"
   repeated_name   | "two devices have the same name"
   bad_time        | "expected a time such as 12:05 or 12:05.250"
   unknown_device  | "expected the name of one of the devices"

@@ -89,3 +89,30 @@ test "a control character or a line separator is refused inside any kind of line
     }
   }
 }
+
+// The words that a devices line might have, in the order of their bytes.
+table Word     | text: Str | is_name: Bool {
+  hash         | "#"       | false
+  hash_first   | "#1"      | false
+  plain        | "ann"     | true
+  hash_last    | "ann#"    | true
+  hash_between | "ar#2"    | true
+}
+
+type Gap = Text where it is " " | "\t" | " \t "
+
+test "a script has just the devices that it names, or is refused for the first reason" (
+  words: List<(Gap, Word)>,
+) {
+  text = "# Cup tie\ndevices" + words.map(((gap, word)) => "{gap}{word.text}").join("")
+  named = Word.all.filter(word => words.any(((_, written)) => written == word))
+  if words.is_empty() {
+    expect refusal(text) == (2, :no_devices)
+  } else if not named.all(word => word.is_name) {
+    expect refusal(text) == (2, :comment_as_name)
+  } else if named.size < words.size {
+    expect refusal(text) == (2, :repeated_name)
+  } else {
+    expect parse(text).names == named.map(word => copy word.text)
+  }
+}
