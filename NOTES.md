@@ -6,8 +6,6 @@
 - May a log move at all while a device is silent? We release what the device had acknowledged before
   it went silent, once nothing earlier can be on its way. Everything else waits.
 - How do names compare? Byte by byte, so `Zoe` comes before `ann`, and `ar10` before `ar2`.
-- Should `#` begin a comment after the names? It doesn't, so `devices ann bob # both on` makes five
-  devices. The alternative is to refuse a name that starts with `#`, or to end the list there.
 - How many devices must it handle? We assume a few dozen. Memory grows with the cube of their number
   (500 MB for 400), and with the usual options 150 finish and 200 don't. Hundreds would need smaller
   messages, and acknowledgments that survive a crash.
@@ -21,6 +19,8 @@
 5. A log holds only reports that an official filed, exactly as they were filed.
 6. Once every device is running and messages get through, every filed report is released everywhere.
 7. When a log is waiting, the run says who is holding it up.
+8. A script that is accepted runs with exactly the devices that it names, and none whose name begins
+   with `#`.
 
 ## Other rules that a user would notice
 - A report made while its device is down is kept by the official, and filed when the device restarts.

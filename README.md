@@ -38,6 +38,9 @@ A script names the devices, and then says what happens to them. Pass `-` to read
     67:00.250  assistant  disconnect
     68:00      assistant  reconnect
 
+A comment needs a line of its own. A name can't begin with `#`, so a remark after the names is refused.
+A `#` later in a name, as in `ar#2`, or anywhere in a report's text is an ordinary character.
+
 ## The rules that a device follows
 They're in src/node.stet and src/journal.stet.
 

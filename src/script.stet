@@ -56,8 +56,13 @@ fn parse_names(line: Str) -> List<Text> {
     every id in 1..result.size { result[id - 1] < result[id] }
   }
 
+  claim if succeeds {
+    every name in result { not name.starts_with("#") }
+  }
+
   (keyword, rest) = first_word(line)
   if keyword != "devices" or rest.is_empty() { fail Problem.no_devices }
+  if rest.words().any(name => name.starts_with("#")) { fail Problem.comment_as_name }
   names = rest.words().map(name => copy name).sorted()
   for id in 1..names.size {
     if names[id - 1] >= names[id] { fail Problem.repeated_name }
