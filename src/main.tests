@@ -131,6 +131,27 @@ test "a # may begin a line, come later in a name, or be anywhere in a report" wi
   })
 }
 
+test "a match can have 100 devices, and no more" with scenarios {
+  hundred = "devices" + List.filled_by(100, id => " d{id}").join("")
+  too_many = refusal("line 1: a match can have at most 100 devices")
+  with_tool(() => {
+    expect run_command("- --show summary", input: "{hundred}\n") == CommandResult {
+      stdout: """
+        The run ended at 00:00.000.
+        Messages: 0 sent, 0 lost, 0 repeated. Crashes: 0.
+
+        Every device released the same 0 reports.
+
+        """,
+    }
+
+    expect run_command("-", input: "{hundred} d100\n") == too_many
+    expect run_command("-", input: "{hundred} d0\n") == too_many
+    expect run_command("-", input: "{hundred} # everyone\n")
+      == refusal("line 1: {misplaced_comment}")
+  })
+}
+
 test "a finished match ends with the agreed log" with scenarios {
   input = "devices bob ann\n0:01 bob report Goal\n0:01 ann report Foul"
   with_tool(() => {
