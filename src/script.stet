@@ -13,6 +13,9 @@ pub type Script {
   claim every id in 1..@names.size { @names[id - 1] < @names[id] }
   claim @names.size > 0 and every cue in @cues { cue.device < @names.size }
 
+  // A run's memory grows with the cube of the number of devices.
+  claim @names.size <= 100
+
   // A remark never becomes a device.
   claim every name in @names { not name.starts_with("#") }
 
@@ -23,6 +26,7 @@ pub table Problem | message: Str {
   unprintable     | "the line has a control character"
   no_devices      | "expected `devices` and at least one name"
   comment_as_name | "a name can't begin with `#`, and a comment needs a line of its own"
+  too_many_names  | "a match can have at most 100 devices"
   repeated_name   | "two devices have the same name"
   bad_time        | "expected a time such as 12:05 or 12:05.250"
   unknown_device  | "expected the name of one of the devices"

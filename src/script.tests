@@ -116,3 +116,32 @@ test "a script has just the devices that it names, or is refused for the first r
     expect parse(text).names == named.map(word => copy word.text)
   }
 }
+
+test "a list of any length is refused for the first of its problems, if it has any" {
+  count = each(3, 99, 100, 101, 102, 1000)
+  has_control = each(false, true)
+  has_keyword = each(true, false)
+  has_remark = each(false, true)
+  has_repeat = each(false, true)
+
+  // The later a problem is in the order, the sooner it comes in the line.
+  var names = List.filled_by(count, id => "d{id}")
+  if has_repeat { names[1] = "d0" }
+  if has_remark { names[count - 1] = "#last" }
+  if has_control { names[count - 1].add("\u{7}") }
+  keyword = if has_keyword { "devices" } else { "device" }
+  text = "\n{keyword} {names.join(" ")}"
+
+  problems: List<(Bool, Problem)> = [
+    (has_control, :unprintable),
+    (not has_keyword, :no_devices),
+    (has_remark, :comment_as_name),
+    (count > 100, :too_many_names),
+    (has_repeat, :repeated_name),
+  ]
+  if problems.first_where(((applies, _)) => applies) is some((_, problem)) {
+    expect refusal(text) == (2, problem)
+  } else {
+    expect parse(text).names == names.sorted()
+  }
+}

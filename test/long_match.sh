@@ -38,6 +38,10 @@ echo "30 devices on a bad network"
 reports 30 300 | "$PROGRAM" - --loss 50 --repeat 30 --delay 2s > out
 expect_agreement 30 300
 
+echo "100 devices, which is the most, each filing a report"
+reports 100 100 | "$PROGRAM" - > out
+expect_agreement 100 100
+
 echo "A day of silence"
 code=0
 { reports 6 10; echo '0:00 d5 disconnect'; } | "$PROGRAM" - --overtime 24h > out || code=$?
