@@ -6,9 +6,6 @@
 - May a log move at all while a device is silent? We release what the device had acknowledged before
   it went silent, once nothing earlier can be on its way. Everything else waits.
 - How do names compare? Byte by byte, so `Zoe` comes before `ann`, and `ar10` before `ar2`.
-- How many devices must it handle? We assume a few dozen. Memory grows with the cube of their number
-  (500 MB for 400), and with the usual options 150 finish and 200 don't. Hundreds would need smaller
-  messages, and acknowledgments that survive a crash.
 
 ## Rules that must always hold
 1. Every device releases the same reports in the same order. One log may lag, but never differs.
@@ -19,8 +16,8 @@
 5. A log holds only reports that an official filed, exactly as they were filed.
 6. Once every device is running and messages get through, every filed report is released everywhere.
 7. When a log is waiting, the run says who is holding it up.
-8. A script that is accepted runs with exactly the devices that it names, and none whose name begins
-   with `#`.
+8. A script that is accepted runs with exactly the devices that it names: at most 100, and none
+   whose name begins with `#`.
 
 ## Other rules that a user would notice
 - A report made while its device is down is kept by the official, and filed when the device restarts.
@@ -28,10 +25,12 @@
 - `restart` on a running device crashes it first. `crash` on one that's down keeps it down until the
   script restarts it, even if it was about to come back from a random crash.
 - A random crash strikes after a message is saved and before it's answered. Its chance is for each
-  message, so a cluster of hundreds needs a lower `--crash` to stay up long enough to finish.
+  message, so a larger cluster crashes more often, and takes longer to finish.
 - Script lines may be in any order of time. Those with the same time happen in the order written.
 - A name is one word. A tab counts as a space, and any other control character is refused, even in a
   comment. `#` begins a comment only at the start of a line, so a report can mention "#7".
+- A `devices` line with several problems is refused for the first of these: a control character, no
+  `devices` or no names, a name that begins with `#`, more than 100 names, a repeated name.
 - A wait is announced once the same report has waited for four resends, which is about 2 seconds,
   even if the cause keeps changing. It's announced again when that has been out of date for as long.
 - Simulated time stops after about 36,000 years, which cuts short any overtime beyond that.

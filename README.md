@@ -38,8 +38,9 @@ A script names the devices, and then says what happens to them. Pass `-` to read
     67:00.250  assistant  disconnect
     68:00      assistant  reconnect
 
-A comment needs a line of its own. A name can't begin with `#`, so a remark after the names is refused.
-A `#` later in a name, as in `ar#2`, or anywhere in a report's text is an ordinary character.
+A script may name from 1 to 100 devices, and one with more is refused. A name can't begin with `#`,
+so a remark after the names is refused too: a comment needs a line of its own. A `#` later in a name,
+as in `ar#2`, or anywhere in a report's text is an ordinary character.
 
 ## The rules that a device follows
 They're in src/node.stet and src/journal.stet.
@@ -106,4 +107,4 @@ checked each time that one is read.
 - That each option has its own effect, at about the rate that was asked for.
 - Reading a script, the exit code, and what's printed. The summary's reports, and its counts of
   messages and crashes, are compared with the timeline.
-- Large runs: 100,000 reports, 30 devices, and a day of silence (test/long_match.sh).
+- Large runs: 100,000 reports, 100 devices, and a day of silence (test/long_match.sh).

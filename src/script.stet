@@ -2,6 +2,8 @@
 import ./match_time
 import ./report { NodeId }
 
+const max_devices = 100
+
 pub type Action = report(Text) | crash | restart | disconnect | reconnect
 pub data Cue { at: Duration, device: NodeId, action: Action }
 
@@ -61,12 +63,13 @@ fn parse_names(line: Str) -> List<Text> {
   }
 
   claim if succeeds {
-    every name in result { not name.starts_with("#") }
+    result.size <= max_devices and every name in result { not name.starts_with("#") }
   }
 
   (keyword, rest) = first_word(line)
   if keyword != "devices" or rest.is_empty() { fail Problem.no_devices }
   if rest.words().any(name => name.starts_with("#")) { fail Problem.comment_as_name }
+  if rest.words().count() > max_devices { fail Problem.too_many_names }
   names = rest.words().map(name => copy name).sorted()
   for id in 1..names.size {
     if names[id - 1] >= names[id] { fail Problem.repeated_name }

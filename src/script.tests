@@ -110,6 +110,8 @@ test "a script has just the devices that it names, or is refused for the first r
     expect refusal(text) == (2, :no_devices)
   } else if not named.all(word => word.is_name) {
     expect refusal(text) == (2, :comment_as_name)
+  } else if words.size > 100 {
+    expect refusal(text) == (2, :too_many_names)
   } else if named.size < words.size {
     expect refusal(text) == (2, :repeated_name)
   } else {
