@@ -92,8 +92,11 @@ step does, and not when the simulation takes it. They end at the list of devices
 answer to whether a run is complete, so they don't cover the words printed or the exit code. Outside
 the devices' rules, they don't rule out a panic.
 
-A script's cues are proved to be in order of time. That its devices are numbered in order of name is
-checked each time that one is read.
+**Scripts** (src/script.stet and src/simulation.stet). An accepted script has from 1 to 100 devices,
+none of whose names begins with `#`, and its cues are in order of time. Reading a `devices` line gives
+exactly the words after the first, and a run has one device for each name. Finding that line, which
+scripts are accepted, and the reason given for a refusal are only tested. That the devices are numbered
+in order of name is checked each time that a script is read.
 
 ## What's only tested
 - That a run releases every report in the end, once all devices are running and messages get through.

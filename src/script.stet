@@ -66,6 +66,11 @@ fn parse_names(line: Str) -> List<Text> {
     result.size <= max_devices and every name in result { not name.starts_with("#") }
   }
 
+  // The devices are exactly the words after the keyword.
+  claim if succeeds {
+    is_permutation(result, first_word(line).1.words().map(name => copy name))
+  }
+
   (keyword, rest) = first_word(line)
   if keyword != "devices" or rest.is_empty() { fail Problem.no_devices }
   if rest.words().any(name => name.starts_with("#")) { fail Problem.comment_as_name }

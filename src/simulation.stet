@@ -84,6 +84,8 @@ pub type Simulation {
 
 // A node would wait forever for a silent peer, so the run is cut off `overtime` after its last cue.
 pub fn Simulation.new(script: Script, take faults: Faults, overtime: Duration) -> Simulation {
+  claim result.devices.size == script.names.size
+
   var simulation = Simulation {
     cluster: Cluster(script.names.size),
     devices: List.filled(script.names.size, Device {}),
