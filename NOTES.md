@@ -1,11 +1,7 @@
 # Notes
 
 ## Open questions about the spec
-- Does an author acknowledge its own report? The spec says "every other node", so yes. The message
-  that carries a report is a later event than filing it, and counts as that acknowledgment.
-- May a log move at all while a device is silent? We release what the device had acknowledged before
-  it went silent, once nothing earlier can be on its way. Everything else waits.
-- How do names compare? Byte by byte, so `Zoe` comes before `ann`, and `ar10` before `ar2`.
+None.
 
 ## Rules that must always hold
 1. Every device releases the same reports in the same order. One log may lag, but never differs.
@@ -20,6 +16,10 @@
    whose name begins with `#`.
 
 ## Other rules that a user would notice
+- An author acknowledges its own report by a later message, such as the one that carries it.
+- What a device acknowledged before it went silent may be released, once nothing earlier can be on its
+  way. Everything else waits.
+- Names compare byte by byte, so `Zoe` comes before `ann`, and `ar10` before `ar2`.
 - A report made while its device is down is kept by the official, and filed when the device restarts.
 - A disconnected device keeps running and filing. What it sends is lost, and what arrives is missed.
 - `restart` on a running device crashes it first. `crash` on one that's down keeps it down until the
@@ -28,7 +28,7 @@
   message, so a larger cluster crashes more often, and takes longer to finish.
 - Script lines may be in any order of time. Those with the same time happen in the order written.
 - A name is one word. A tab counts as a space, and any other control character is refused, even in a
-  comment. `#` begins a comment only at the start of a line, so a report can mention "#7".
+  comment. A no-break space or another Unicode space is part of a word, and doesn't end it.
 - A `devices` line with several problems is refused for the first of these: a control character, no
   `devices` or no names, a name that begins with `#`, more than 100 names, a repeated name.
 - A wait is announced once the same report has waited for four resends, which is about 2 seconds,

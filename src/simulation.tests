@@ -41,6 +41,20 @@ test "a device that never comes back stops the log for good" {
   expect run.texts_released_by(each(0, 1)) == ["foul"] and run.simulation.now == 10m + 9s
 }
 
+test "what a device acknowledged before it went silent can still be released" {
+  run = Run("""
+    devices ann bob cy
+    0:00 bob disconnect
+    0:01 ann report foul
+    0:05 cy  crash
+    0:09 bob reconnect
+    """)
+
+  // Ann was only waiting for Bob, but Bob never got Cy's acknowledgment.
+  expect run.texts_released_by(0) == ["foul"] and run.texts_released_by(1).is_empty()
+  expect run.entries.all(entry => entry.at >= 9s or entry.happening is not :released(_, _))
+}
+
 test "a report made while a device is down is filed when it restarts" {
   run = Run("devices ann bob\n0:00 ann crash\n0:01 ann report foul\n0:09 ann restart")
   expect run.entries.any(entry => entry.at == 9s and entry.happening is :filed(_))
