@@ -94,9 +94,9 @@ the devices' rules, they don't rule out a panic.
 
 **Scripts** (src/script.stet and src/simulation.stet). An accepted script has from 1 to 100 devices,
 none of whose names begins with `#`, and its cues are in order of time. Reading a `devices` line gives
-exactly the words after the first, and a run has one device for each name. Finding that line, which
-scripts are accepted, and the reason given for a refusal are only tested. That the devices are numbered
-in order of name is checked each time that a script is read.
+exactly the words that follow the keyword, and a run has one device for each name. Finding that line
+and its keyword, which scripts are accepted, and the reason given for a refusal are only tested. That
+the devices are numbered in order of name is checked each time that a script is read.
 
 ## What's only tested
 - That a run releases every report in the end, once all devices are running and messages get through.
