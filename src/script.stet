@@ -75,7 +75,11 @@ fn parse_names(line: Str) -> List<Text> {
   if keyword != "devices" or rest.is_empty() { fail Problem.no_devices }
   if rest.words().any(name => name.starts_with("#")) { fail Problem.comment_as_name }
   if rest.words().count() > max_devices { fail Problem.too_many_names }
-  names = rest.words().map(name => copy name).sorted()
+  var names = rest.words().map(name => copy name)
+
+  // What was checked of the words is true of their copies, and sorting only moves those.
+  prove every name in names { not name.starts_with("#") }
+  names.sort()
   for id in 1..names.size {
     if names[id - 1] >= names[id] { fail Problem.repeated_name }
   }
