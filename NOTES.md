@@ -1,7 +1,11 @@
 # Notes
 
 ## Open questions about the spec
-None.
+- The record's counts are to be "written as in the summary", which has both `the same 1,500 reports`
+  and `1500 sent`. Which is meant? For now they follow its total of reports: `1,500 standing`.
+- A correction is made while its device is down, and the device restarts without the original. Should
+  it then say that it `doesn't hold that report yet`? For now it doesn't: a kept correction gets one
+  line in the timeline, when it's made.
 
 ## Rules that must always hold
 1. Every device releases the same reports in the same order. One log may lag, but never differs.
@@ -14,6 +18,12 @@ None.
 7. When a log is waiting, the run says who is holding it up.
 8. A script that is accepted runs with exactly the devices that it names: at most 100, and none
    whose name begins with `#`.
+9. In every log, a correction comes after the report that it corrects, whatever the faults, and that
+   report stays there unchanged.
+10. The record has each original that every device has released exactly once, with its last such
+    amendment, unless every device has released its withdrawal. It has nothing else.
+11. Corrections and the record change nothing for a run that uses neither: the same script, options
+    and seed give the same output and exit code.
 
 ## Other rules that a user would notice
 - An author acknowledges its own report by a later message, such as the one that carries it.
@@ -43,3 +53,9 @@ None.
 - The summary's `lost` includes what a disconnected device sent, but not what a silent one missed.
   Its crashes include the script's. `--repeat` is the chance for each message that isn't lost.
 - The counts after `holds`, in `--show messages`, are for each device in order of name.
+- A correction's line is checked from left to right, so a bad name is reported before a bad time, and
+  that before missing or extra text. Of several corrections that match no single earlier report, the
+  one nearest the top of the script is refused, whenever it would play.
+- A device that's on and connected isn't blamed for keeping a correction. Whoever holds up the
+  original is.
+- `not filed` rows go by device name, and then in the order made.
