@@ -5,7 +5,7 @@ part guarantees, proofs/cluster
 
 import ./journal { Journal, holds, one_more }
 import ./node { Message, Node }
-import ./report { NodeId, Report }
+import ./report { Content, NodeId, Report }
 
 // Identifies one copy of a message while it's in flight.
 pub type PacketId = Int
@@ -74,15 +74,15 @@ pub fn Cluster.is_caught_up(self, id: NodeId) -> Bool {
   true
 }
 
-pub fn Cluster.file(edit self, id: NodeId, text: Str) -> ignorable Report {
+pub fn Cluster.file(edit self, id: NodeId, content: Content) -> ignorable Report {
   require id < @nodes.size
   claim never panics except [one_more]
-  claim result.text == text and @filed_by(id) == (old self).filed_by(id) + [result]
+  claim result.content == content and @filed_by(id) == (old self).filed_by(id) + [result]
   claim every other in 0..@nodes.size {
     if other != id { @filed_by(other) == (old self).filed_by(other) }
   }
 
-  report = @nodes[id].file(text)
+  report = @nodes[id].file(content)
   proof step_keeps_consistency(old @nodes, @nodes, id)
   report
 }

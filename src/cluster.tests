@@ -1,4 +1,5 @@
 import random
+import ./helpers { original }
 import ./recovery
 
 // Checks the logs against a plain model: a list of every report that was filed, in sorted order.
@@ -25,7 +26,7 @@ fn Trial.take_random_step(edit self, edit rng: random.Rng) {
   id = Size(rng.below(@cluster.nodes.size))
   packet = rng.choice(@cluster.in_flight.keys())
   match (rng.below(100), packet) {
-    (0..=2, _) => @filed.push(@cluster.file(id, "report {@filed.size}"))
+    (0..=2, _) => @filed.push(@cluster.file(id, original("report {@filed.size}")))
     (3..=4, _) => @cluster.crash(id)
     (5..=9, _) => @cluster.resend(id)
     (10..=14, some(chosen)) => _ = @cluster.repeat(chosen)
@@ -60,7 +61,7 @@ test "after any mix of faults, a calm network brings every log to the agreed ord
 ) {
   var rng = random.new(seed), trial = Trial(node_count)
   for _ in 0..backlog {
-    trial.filed.push(trial.cluster.file(node_count - 1, "backlog"))
+    trial.filed.push(trial.cluster.file(node_count - 1, original("backlog")))
   }
 
   for _ in 0..600 { trial.take_random_step(edit rng) }
@@ -77,7 +78,7 @@ test "after any mix of faults, the proved way to recover ends in the agreed orde
   backlog: Backlog,
 ) {
   var rng = random.new(seed), trial = Trial(node_count)
-  for _ in 0..backlog { trial.filed.push(trial.cluster.file(0, "backlog")) }
+  for _ in 0..backlog { trial.filed.push(trial.cluster.file(0, original("backlog"))) }
   for _ in 0..200 { trial.take_random_step(edit rng) }
 
   recovery.recover(edit trial.cluster)
@@ -86,7 +87,7 @@ test "after any mix of faults, the proved way to recover ends in the agreed orde
 
 test "a crash keeps the disk, and forgets acknowledgments and unsent messages" {
   var cluster = Cluster(2)
-  cluster.file(0, "foul")
+  cluster.file(0, original("foul"))
   cluster.deliver(cluster.send_next(0) else panic("node 1 is due the report"))
   disk = cluster.nodes[1].journal
 

@@ -1,9 +1,10 @@
 import ./cluster { Cluster }
+import ./helpers { original }
 
 // Node 2 files a report, which reaches node 0 and not node 1.
 fn half_delivered() -> List<Node> {
   var cluster = Cluster(3)
-  cluster.file(2, "foul")
+  cluster.file(2, original("foul"))
   cluster.deliver(cluster.send_next(2) else panic("node 0 is due a message"))
   cluster.nodes
 }
@@ -30,7 +31,7 @@ test culprits {
 
 test "a peer that has the report is blamed for its own answer, even if the author is down" {
   var cluster = Cluster(3)
-  cluster.file(2, "foul")
+  cluster.file(2, original("foul"))
   while cluster.send_next(2) is some(packet) { cluster.deliver(packet) }
   expect find(cluster.nodes, [:running, :running, :down], 0)?.culprits == [(1, :running)]
 }

@@ -1,6 +1,6 @@
 // What a device keeps on its disk, which is all that survives a crash. Each method is one atomic
 // write, and it's done before any message that depends on it is sent.
-import ./report { NodeId, Report, Stamp }
+import ./report { Content, NodeId, Report, Stamp }
 
 pub type Journal {
   pub readonly owner: NodeId,
@@ -83,12 +83,12 @@ pub fn Journal.witness(edit self, stamp: Stamp) {
   @clock = one_more(max(@clock, stamp))
 }
 
-pub fn Journal.file(edit self, text: Str) -> Report {
-  claim result.text == text and result.author == @owner and result.stamp > old @clock
+pub fn Journal.file(edit self, content: Content) -> Report {
+  claim result.content == content and result.author == @owner and result.stamp > old @clock
   claim @held[@owner] == old @held[@owner] + [result]
 
   stamp = @tick()
-  report = Report { author: @owner, number: @held[@owner].size, stamp, text }
+  report = Report { author: @owner, number: @held[@owner].size, stamp, content }
   @held[@owner].push(report)
   report
 }

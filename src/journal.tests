@@ -1,12 +1,15 @@
+import ./helpers { original }
+
 fn report_by(author: NodeId, number: Size, stamp: Stamp) -> Report {
-  Report { author, number, stamp, text: "foul" }
+  Report { author, number, stamp, content: original("foul") }
 }
 
 test "the clock advances with each event, and passes any stamp that it's shown" {
   var journal = Journal(0, 2)
-  expect journal.file("foul").stamp == 1
+  expect journal.file(original("foul")).stamp == 1
   journal.witness(10)
-  expect journal.file("goal") == Report { author: 0, number: 1, stamp: 12, text: "goal" }
+  expect journal.file(original("goal"))
+    == Report { author: 0, number: 1, stamp: 12, content: original("goal") }
   journal.witness(3)
   expect journal.tick() == 14
 }

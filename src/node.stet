@@ -1,7 +1,7 @@
 // The rules that each device follows. A node uses no clock, disk or network of its own. Its caller
 // tells it what has happened, and then asks what it can release and what it has to send.
 import ./journal { Journal, holds }
-import ./report { NodeId, Report, Stamp }
+import ./report { Content, NodeId, Report, Stamp }
 
 // A longer backlog goes in several messages, so a resend costs the same however long a silence is.
 const max_reports_per_message = 32
@@ -105,9 +105,9 @@ pub spec fn Node.needs_answer_from(self, peer: Int) -> Bool {
     and (is_undelivered or (@journal.next_in_line() is some(next) and @waits_for(peer, next)))
 }
 
-pub fn Node.file(edit self, text: Str) -> ignorable Report {
+pub fn Node.file(edit self, content: Content) -> ignorable Report {
   claim @kept_log_of(old self) and @latest == old @latest
-  claim result.text == text and @journal.filed() == (old @journal).filed() + [result]
+  claim result.content == content and @journal.filed() == (old @journal).filed() + [result]
   claim every author in 0..@latest.size {
     if author != @journal.owner { @journal.held[author] == old @journal.held[author] }
   }
@@ -118,7 +118,7 @@ pub fn Node.file(edit self, text: Str) -> ignorable Report {
   }
 
   @update_everyone()
-  @journal.file(text)
+  @journal.file(content)
 }
 
 // Newer word from the sender is kept, a question is to be answered, and the first report is saved

@@ -1,3 +1,5 @@
+import ./helpers { original, text_of }
+
 fn Node.drain(edit self) -> List<Message> {
   var messages = List<Message>()
   while @next_message() is some(message) { messages.push(message) }
@@ -12,19 +14,19 @@ fn Node.message_for(edit self, peer: NodeId) -> Message {
 
 fn Node.release_all(edit self) -> List<Text> {
   var texts = List<Text>()
-  while @release_next() is some(report) { texts.push(report.text) }
+  while @release_next() is some(report) { texts.push(text_of(report)) }
   texts
 }
 
 test "a device with no peers releases at once" {
   var ann = Node(Journal(0, 1))
-  ann.file("foul")
+  ann.file(original("foul"))
   expect ann.release_all() == ["foul"] and ann.drain() == []
 }
 
 test "a report waits for every other device's acknowledgment" {
   var ann = Node(Journal(0, 3)), bob = Node(Journal(1, 3)), cy = Node(Journal(2, 3))
-  report = ann.file("foul")
+  report = ann.file(original("foul"))
   sent = ann.drain()
   bob.receive(sent[0])
   cy.receive(sent[1])
@@ -39,15 +41,15 @@ test "a report waits for every other device's acknowledgment" {
 
 test "a higher stamp from a device that hasn't got the report isn't an acknowledgment" {
   var ann = Node(Journal(0, 2)), bob = Node(Journal(1, 2))
-  report = ann.file("foul")
-  bob.file("goal")
+  report = ann.file(original("foul"))
+  bob.file(original("goal"))
   ann.receive(bob.message_for(0))
   expect ann.latest[1].stamp > report.stamp and ann.release_all() == []
 }
 
 test "equal stamps are released in order of name on both devices" {
   var ann = Node(Journal(0, 2)), bob = Node(Journal(1, 2))
-  expect bob.file("bob's").stamp == ann.file("ann's").stamp
+  expect bob.file(original("bob's")).stamp == ann.file(original("ann's")).stamp
   ann.receive(bob.message_for(0))
   bob.receive(ann.message_for(1))
   ann.receive(bob.message_for(0))
@@ -56,10 +58,10 @@ test "equal stamps are released in order of name on both devices" {
 
 test "an acknowledged report waits for earlier ones that didn't fit in a message" {
   var ann = Node(Journal(0, 2)), bob = Node(Journal(1, 2))
-  for _ in 0..40 { bob.file("early") }
+  for _ in 0..40 { bob.file(original("early")) }
   first_batch = bob.message_for(0)
   ann.receive(first_batch)
-  late = ann.file("late")
+  late = ann.file(original("late"))
   bob.receive(ann.message_for(1))
 
   rest = bob.message_for(0)
@@ -72,7 +74,7 @@ test "an acknowledged report waits for earlier ones that didn't fit in a message
 
 test "a long backlog is fetched 32 reports at a time, without waiting for a resend" {
   var ann = Node(Journal(0, 2)), bob = Node(Journal(1, 2))
-  for _ in 0..70 { bob.file("foul") }
+  for _ in 0..70 { bob.file(original("foul")) }
   for size in [32, 32, 6] {
     batch = bob.message_for(0)
     expect batch.reports.size == size
@@ -85,9 +87,9 @@ test "a long backlog is fetched 32 reports at a time, without waiting for a rese
 
 test "a repeated or overtaken message changes nothing, and isn't answered" {
   var ann = Node(Journal(0, 2)), bob = Node(Journal(1, 2))
-  ann.file("foul")
+  ann.file(original("foul"))
   older = ann.message_for(1)
-  ann.file("goal")
+  ann.file(original("goal"))
   newer = ann.message_for(1)
   bob.receive(newer)
   _ = bob.drain()
@@ -98,7 +100,7 @@ test "a repeated or overtaken message changes nothing, and isn't answered" {
 
 test "a lost report is sent again, and so is a lost acknowledgment" {
   var ann = Node(Journal(0, 2)), bob = Node(Journal(1, 2))
-  ann.file("foul")
+  ann.file(original("foul"))
   _ = ann.drain()
 
   ann.resend()
@@ -116,7 +118,7 @@ test "a lost report is sent again, and so is a lost acknowledgment" {
 
 test "only the silent device is asked again, for as long as it takes" {
   var ann = Node(Journal(0, 3)), bob = Node(Journal(1, 3))
-  ann.file("foul")
+  ann.file(original("foul"))
   bob.receive(ann.message_for(1))
   ann.receive(bob.message_for(0))
 
@@ -128,7 +130,7 @@ test "only the silent device is asked again, for as long as it takes" {
 
 test "a restarted device releases nothing twice, and reuses no stamp" {
   var ann = Node(Journal(0, 2)), bob = Node(Journal(1, 2))
-  ann.file("foul")
+  ann.file(original("foul"))
   old_message = ann.message_for(1)
   bob.receive(old_message)
   old_reply = bob.message_for(0)
@@ -140,13 +142,13 @@ test "a restarted device releases nothing twice, and reuses no stamp" {
   bob.receive(old_message)
   expect bob.release_all() == []
 
-  goal = ann.file("goal")
+  goal = ann.file(original("goal"))
   expect goal.stamp > old_reply.acknowledgment.stamp and ann.message_for(1).reports == [goal]
 }
 
 test "a restarted device asks again for the acknowledgments that it forgot" {
   var ann = Node(Journal(0, 2)), bob = Node(Journal(1, 2))
-  ann.file("foul")
+  ann.file(original("foul"))
   bob.receive(ann.message_for(1))
 
   bob = Node(bob.journal)

@@ -6,11 +6,14 @@ pub type NodeId = Size
 // A Lamport time.
 pub type Stamp = Int where it >= 0
 
+// What an official has to say. It may be filed later than it was made.
+pub type Content = original(made_at: Duration, Text)
+
 pub data Report {
   author: NodeId,
   number: Size,  // How many reports the author had filed before this one. It reveals a gap.
   stamp: Stamp,
-  text: Text,
+  content: Content,
 }
 
 pub fn Report.precedes(self, other: Report) -> Bool {
@@ -20,9 +23,9 @@ pub fn Report.precedes(self, other: Report) -> Bool {
 }
 
 test "the stamp decides the order, and the author breaks a tie" {
-  first = Report { author: 1, number: 0, stamp: 4, text: "goal" }
-  second = Report { author: 0, number: 1, stamp: 5, text: "foul" }
-  third = Report { author: 1, number: 1, stamp: 5, text: "corner" }
+  first = Report { author: 1, number: 0, stamp: 4, content: :original(0s, "goal") }
+  second = Report { author: 0, number: 1, stamp: 5, content: :original(0s, "foul") }
+  third = Report { author: 1, number: 1, stamp: 5, content: :original(0s, "corner") }
   expect first.precedes(second) and second.precedes(third)
   expect not third.precedes(second) and not second.precedes(first) and not first.precedes(first)
 }

@@ -4,7 +4,7 @@ import ./cluster { Cluster, PacketId }
 import ./faults { Faults }
 import ./holdup { Holdup, Status }
 import ./node { Message }
-import ./report { NodeId, Report }
+import ./report { Content, NodeId, Report }
 import ./script { Cue, Script }
 
 const resend_interval = 500ms
@@ -22,7 +22,7 @@ pub data Device {
   power: Power = :on,
   is_connected: Bool = true,
   recovering_until: Duration = 0s,
-  notebook: List<Text> = [],  // What the official has to file once the device is running again.
+  notebook: List<Content> = [],  // What the official has to file once the device is running again.
   is_timer_set: Bool = false,
   awaited: Report? = none,  // The next in line, at the last resend.
   announced: Holdup? = none,
@@ -43,7 +43,7 @@ pub fn Device.status(self, now: Duration) -> Status {
 
 pub type Happening =
   | filed(Report)
-  | noted(Text)
+  | noted(Content)
   | released(position: Size, Report)
   | waiting(Holdup)
   | crashed
@@ -123,7 +123,7 @@ pub fn Simulation.step(edit self) -> List<Entry>? {
 fn Simulation.play(edit self, cue: Cue) {
   id = cue.device
   match cue.action {
-    :report(text) => @file(id, text)
+    :report(text) => @file(id, :original(cue.at, text))
     :crash => @crash(id, :off)
     :restart => {
       @crash(id, :off)
@@ -140,14 +140,14 @@ fn Simulation.play(edit self, cue: Cue) {
   }
 }
 
-fn Simulation.file(edit self, id: NodeId, text: Str) {
+fn Simulation.file(edit self, id: NodeId, content: Content) {
   if @devices[id].power == :on {
-    report = @cluster.file(id, text)
+    report = @cluster.file(id, content)
     @record(id, :filed(report))
     @run_node(id)
   } else {
-    @devices[id].notebook.push(text)
-    @record(id, :noted(text))
+    @devices[id].notebook.push(content)
+    @record(id, :noted(content))
   }
 }
 
@@ -239,7 +239,7 @@ fn Simulation.restart(edit self, id: NodeId) {
   @record(id, :restarted)
   @cluster.resend(id)
   @run_node(id)
-  for text in replace(edit @devices[id].notebook, []) { @file(id, text) }
+  for content in replace(edit @devices[id].notebook, []) { @file(id, content) }
 }
 
 // Lets a node release and send all that it can, and keeps its timer going while a report waits.

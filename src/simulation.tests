@@ -1,4 +1,5 @@
 import ./faults { Conditions }
+import ./helpers { text_of }
 
 const calm = Conditions { loss: 0.0, repeat: 0.0, delay: 1ms, crash: 0.0, downtime: 1ms }
 const stormy = Conditions { loss: 40.0, repeat: 30.0, delay: 2s, crash: 5.0, downtime: 3s }
@@ -21,7 +22,7 @@ fn Run.released_by(self, id: NodeId) -> List<Report> {
 }
 
 fn Run.texts_released_by(self, id: NodeId) -> List<Text> {
-  @released_by(id).map(report => report.text)
+  @released_by(id).map(report => text_of(report))
 }
 
 test "reports with equal stamps go by name, and not by who filed first" {

@@ -126,14 +126,17 @@ fn report_rows(run: Simulation, names: [Text]) -> List<List<Text>> {
   for report in waiting { rows.push(report_row("-", report, "nobody", names)) }
 
   for id, device in run.devices {
-    for text in device.notebook { rows.push(["-", "-", names[id], "not filed", text]) }
+    for content in device.notebook {
+      rows.push(["-", "-", names[id], "not filed", timeline.describe_content(content)])
+    }
   }
 
   rows
 }
 
 fn report_row(position: Str, report: Report, released_by: Str, names: [Text]) -> List<Text> {
-  [position, "{report.stamp}", names[report.author], released_by, report.text]
+  text = timeline.describe_content(report.content)
+  [position, "{report.stamp}", names[report.author], released_by, text]
 }
 
 fn device_row(run: Simulation, id: NodeId, names: [Text]) -> List<Text> {

@@ -1,5 +1,6 @@
 import ./faults { Conditions, Faults }
 import ./holdup { Holdup }
+import ./report { Content }
 import ./script
 import ./simulation { Entry }
 
@@ -84,7 +85,7 @@ const names: List<Text> = ["ann", "bob", "cy"]
 // What a spectator could work out from a run's timeline, without looking inside any device.
 type Spectator {
   filed: List<Report> = [],
-  unfiled: List<(NodeId, Text)> = [],
+  unfiled: List<(NodeId, Content)> = [],
   released: List<(NodeId, Report)> = [],
   is_down: [Bool; 3] = [false; 3],
 }
@@ -92,10 +93,10 @@ type Spectator {
 fn Spectator.watch(edit self, entry: Entry) {
   id = entry.device
   match entry.happening {
-    :noted(text) => @unfiled.push((id, text))
+    :noted(content) => @unfiled.push((id, content))
     :filed(report) => {
       @filed.push(report)
-      @unfiled.retain(note => note != (id, report.text))
+      @unfiled.retain(note => note != (id, report.content))
     }
     :released(_, report) => @released.push((id, report))
     :crashed | :restarted => @is_down[id] = entry.happening is :crashed
@@ -114,10 +115,13 @@ fn Spectator.rows(self) -> List<Text> {
       ("{index + 1}", "{count} of 3")
     }
 
-    rows.push("{place} {report.stamp} {names[report.author]} {by} {report.text}")
+    text = timeline.describe_content(report.content)
+    rows.push("{place} {report.stamp} {names[report.author]} {by} {text}")
   }
 
-  rows + @unfiled.sorted_by(note => note.0).map(((id, text)) => "- - {names[id]} not filed {text}")
+  rows + @unfiled.sorted_by(note => note.0).map(((id, content)) => {
+    "- - {names[id]} not filed {timeline.describe_content(content)}"
+  })
 }
 
 test "wherever a run is cut off, its summary agrees with its timeline" (

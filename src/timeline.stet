@@ -3,7 +3,7 @@ import unicode
 import ./holdup { Holdup, Status }
 import ./match_time
 import ./node { Message, Obstacle }
-import ./report { Report }
+import ./report { Content, Report }
 import ./simulation { Entry, Happening }
 
 // How much of a run to show. Each level includes those before it.
@@ -25,8 +25,8 @@ pub fn line(entry: Entry, names: [Text]) -> Text {
 
 fn describe(happening: Happening, names: [Text]) -> Text {
   match happening {
-    :filed(report) => "files {label(report, names)}: {report.text}"
-    :noted(text) => "is down, so its official will file later: {text}"
+    :filed(report) => "files {label(report, names)}: {describe_content(report.content)}"
+    :noted(content) => "is down, so its official will file later: {describe_content(content)}"
     :released(position, report) => "releases {label(report, names)} as #{position}"
     :waiting(holdup) => describe_holdup(holdup, names)
     :crashed => "crashes"
@@ -36,6 +36,12 @@ fn describe(happening: Happening, names: [Text]) -> Text {
     :sent(message, copies) => "-> {names[message.to]} {contents(message, names)}{fate(copies)}"
     :received(message) => "<- {names[message.from]} {contents(message, names)}"
     :missed(message) => "<- {names[message.from]} {contents(message, names)} (missed)"
+  }
+}
+
+pub fn describe_content(content: Content) -> Text {
+  match content {
+    :original(_, text) => text
   }
 }
 
@@ -79,7 +85,7 @@ table fate(copies: Size) -> Str {
 
 test "a holdup names its culprits first, and then what's missing" {
   holdup = Holdup {
-    report: Report { author: 0, number: 0, stamp: 7, text: "foul" },
+    report: Report { author: 0, number: 0, stamp: 7, content: :original(0s, "foul") },
     obstacles: [(1, :not_acknowledged), (2, :reports_on_their_way), (3, :not_acknowledged)],
     culprits: [(0, :down), (2, :running)],
   }

@@ -1,0 +1,10 @@
+import ./report { Content, Report }
+
+// An ordinary report, for a test in which its time doesn't matter.
+pub fn original(text: Str) -> Content { :original(0s, text) }
+
+pub fn text_of(report: Report) -> Text {
+  match report.content {
+    :original(_, text) => text
+  }
+}
