@@ -6,6 +6,7 @@ import cli
 import io
 import system
 import ./faults { Conditions, Faults, Percent, Span }
+import ./record { Record }
 import ./script { Script }
 import ./simulation { Simulation }
 import ./summary { Tally }
@@ -22,6 +23,7 @@ data Options {
   downtime: Span = 5s,     // the longest that such a crash lasts
   overtime: Span = 10m,    // how long to keep watching after the script ends
   show: Detail = :events,  // how much to print
+  record: Bool,            // print the match record after the summary
 }
 
 Options is cli.Cli {
@@ -55,7 +57,12 @@ fn play(match_script: Script, options: Options) -> u8 {
 
   if options.show != :summary { Console.print("") }
   Console.print(summary.describe(run, tally, match_script.names))
-  if summary.is_complete(run) { 0 } else { 1 }
+  is_complete = summary.is_complete(run)
+  if options.record {
+    Console.print("\n{Record(run.cluster).describe(is_complete, match_script.names)}")
+  }
+
+  if is_complete { 0 } else { 1 }
 }
 
 fn main() -> u8 {

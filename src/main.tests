@@ -351,3 +351,74 @@ test "a network that loses nothing isn't blamed for devices that keep crashing" 
       == "Held up by ann (recovering from a crash), bob (recovering from a crash)."
   })
 }
+
+test "the record goes by when a report was made, and not when it was filed" with scenarios {
+  input = """
+    devices ann bob
+    0:01 bob crash
+    0:02 bob report Substitution, United 14 for 4
+    0:03 ann report Yellow card, United 14
+    0:03.200 bob restart
+    """
+
+  with_tool(() => {
+    expect run_command("- {calm} --show summary --record", input: input) == CommandResult {
+      stdout: """
+        The run ended at 00:03.700.
+        Messages: 4 sent, 0 lost, 0 repeated. Crashes: 1.
+
+        #  stamp  author  released by  report
+        1      1  ann     2 of 2       Yellow card, United 14
+        2      1  bob     2 of 2       Substitution, United 14 for 4
+
+        Every device released the same 2 reports.
+
+        Final record: 2 standing, 0 withdrawn.
+        time       author  amended by  report
+        00:02.000  bob     -           Substitution, United 14 for 4
+        00:03.000  ann     -           Yellow card, United 14
+
+        """,
+    }
+  })
+}
+
+test "the record leaves out a report that only some devices have released" with scenarios {
+  input = """
+    devices ann bob
+    0:01 ann report Goal
+    """
+
+  with_tool(() => {
+    expect run_command("- {calm} --show summary --overtime 2ms --record", input: input)
+      == CommandResult {
+        exit_code: 1,
+        stdout: """
+          The run ended at 00:01.002.
+          Messages: 2 sent, 0 lost, 0 repeated. Crashes: 0.
+
+          #  stamp  author  released by  report
+          1      1  ann     1 of 2       Goal
+
+          ann  released 0  waits for bob (messages late or lost): 1/ann isn't acknowledged by bob
+          bob  released 1  is running
+
+          Held up by bob (messages late or lost).
+
+          Provisional record: 0 standing, 0 withdrawn.
+
+          """,
+      }
+  })
+}
+
+test "--record adds a blank line and the record, and changes nothing else" with scenarios {
+  (name, title) = each(("derby", "Final record: 6"), ("abandoned", "Provisional record: 1"))
+  command = "{name} --overtime 1m --show {each(Detail.all).name}"
+  with_tool(() => {
+    recorded = run_command("{command} --record")
+    (before, after) = recorded.stdout.cut_text("\n{title} standing, 0 withdrawn.\n")
+    expect after is not none
+      and CommandResult { ..recorded, stdout: before } == run_command(command)
+  })
+}
