@@ -4,7 +4,6 @@ import ./report { Content, Report }
 pub fn original(text: Str) -> Content { :original(0s, text) }
 
 pub fn text_of(report: Report) -> Text {
-  match report.content {
-    :original(_, text) => text
-  }
+  :original(_, text) = report.content else panic("the report isn't a correction")
+  text
 }

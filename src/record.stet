@@ -1,8 +1,8 @@
-// The match record: what every device has released, in order of match time.
+// The match record: what every device has released, as corrected, in order of match time.
 import unicode
 import ./cluster { Cluster }
 import ./match_time
-import ./report { NodeId, Report }
+import ./report { NodeId, Reference, Report }
 
 pub data Row { made_at: Duration, author: NodeId, amended_by: NodeId? = none, text: Text }
 pub data Record { rows: List<Row>, withdrawn_count: Int }
@@ -14,12 +14,31 @@ pub fn Record.new(cluster: Cluster) -> Record {
 }
 
 fn compile(log: [Report]) -> Record {
-  var rows = log.map(report => match report.content {
-    :original(made_at, text) => Row { made_at, author: report.author, text }
-  })
+  var last_amendments = Map<Reference, (NodeId, Text)>(), withdrawn = Set<Reference>()
+  for report in log {
+    match report.content {
+      :original(_, _) => {}
+      :amendment(target, text) => last_amendments[target] = (report.author, text)
+      :withdrawal(target) => withdrawn.add(target)
+    }
+  }
+
+  var rows = List<Row>(), withdrawn_count = 0
+  for report in log {
+    :original(made_at, text) = report.content else continue
+    author = report.author
+    reference = Reference { author, made_at }
+    if withdrawn.has(reference) {
+      withdrawn_count += 1
+    } else if last_amendments.get(reference) is some((amended_by, new_text)) {
+      rows.push(Row { made_at, author, amended_by, text: new_text })
+    } else {
+      rows.push(Row { made_at, author, text })
+    }
+  }
 
   rows.sort_by(row => row.made_at)
-  Record { rows, withdrawn_count: 0 }
+  Record { rows, withdrawn_count }
 }
 
 pub fn Record.describe(self, is_final: Bool, names: [Text]) -> Text {

@@ -25,3 +25,33 @@ test "large counts have commas, like the summary's count of reports" {
   expect Record { rows, withdrawn_count: 1000 }.describe(true, ["ann"]).lines()[0]
     == "Final record: 1,200 standing, 1,000 withdrawn."
 }
+
+const goal = Reference { author: 0, made_at: 1s }
+
+test "the last amendment in the log gives the text, and only to the report that it names" {
+  log = log_of([
+    (0, :original(1s, "goal")),
+    (1, :original(1s, "same time")),
+    (0, :original(2s, "same author")),
+    (2, :amendment(goal, "own goal")),
+    (1, :amendment(goal, "header")),
+  ])
+
+  expect compile(log).rows == [
+    Row { made_at: 1s, author: 0, amended_by: 1, text: "header" },
+    Row { made_at: 1s, author: 1, text: "same time" },
+    Row { made_at: 2s, author: 0, text: "same author" },
+  ]
+}
+
+test "a withdrawal is final, and counts once" {
+  log = log_of([
+    (0, :original(1s, "goal")),
+    (1, :amendment(goal, "own goal")),
+    (1, :withdrawal(goal)),
+    (0, :withdrawal(goal)),
+    (0, :amendment(goal, "header")),
+  ])
+
+  expect compile(log) == Record { rows: [], withdrawn_count: 1 }
+}

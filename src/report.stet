@@ -6,14 +6,34 @@ pub type NodeId = Size
 // A Lamport time.
 pub type Stamp = Int where it >= 0
 
+// How a correction names an original: by whose official made it, and when.
+pub data Reference { author: NodeId, made_at: Duration }
+
 // What an official has to say. It may be filed later than it was made.
-pub type Content = original(made_at: Duration, Text)
+pub type Content =
+  | original(made_at: Duration, Text)
+  | amendment(Reference, Text)
+  | withdrawal(Reference)
+
+// Returns the original that this corrects, or none if it isn't a correction.
+pub fn Content.target(self) -> Reference? {
+  match self {
+    :original(_, _) => none
+    :amendment(target, _) | :withdrawal(target) => target
+  }
+}
 
 pub data Report {
   author: NodeId,
   number: Size,  // How many reports the author had filed before this one. It reveals a gap.
   stamp: Stamp,
   content: Content,
+}
+
+// Returns how a correction would name this report, or none if it's a correction itself.
+pub fn Report.reference(self) -> Reference? {
+  :original(made_at, _) = @content else return none
+  Reference { author: @author, made_at }
 }
 
 pub fn Report.precedes(self, other: Report) -> Bool {

@@ -127,7 +127,7 @@ fn report_rows(run: Simulation, names: [Text]) -> List<List<Text>> {
 
   for id, device in run.devices {
     for content in device.notebook {
-      rows.push(["-", "-", names[id], "not filed", timeline.describe_content(content)])
+      rows.push(["-", "-", names[id], "not filed", timeline.describe_content(content, names)])
     }
   }
 
@@ -135,7 +135,7 @@ fn report_rows(run: Simulation, names: [Text]) -> List<List<Text>> {
 }
 
 fn report_row(position: Str, report: Report, released_by: Str, names: [Text]) -> List<Text> {
-  text = timeline.describe_content(report.content)
+  text = timeline.describe_content(report.content, names)
   [position, "{report.stamp}", names[report.author], released_by, text]
 }
 

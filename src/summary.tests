@@ -115,12 +115,12 @@ fn Spectator.rows(self) -> List<Text> {
       ("{index + 1}", "{count} of 3")
     }
 
-    text = timeline.describe_content(report.content)
+    text = timeline.describe_content(report.content, names)
     rows.push("{place} {report.stamp} {names[report.author]} {by} {text}")
   }
 
   rows + @unfiled.sorted_by(note => note.0).map(((id, content)) => {
-    "- - {names[id]} not filed {timeline.describe_content(content)}"
+    "- - {names[id]} not filed {timeline.describe_content(content, names)}"
   })
 }
 

@@ -3,7 +3,7 @@ import unicode
 import ./holdup { Holdup, Status }
 import ./match_time
 import ./node { Message, Obstacle }
-import ./report { Content, Report }
+import ./report { Content, Reference, Report }
 import ./simulation { Entry, Happening }
 
 // How much of a run to show. Each level includes those before it.
@@ -25,8 +25,9 @@ pub fn line(entry: Entry, names: [Text]) -> Text {
 
 fn describe(happening: Happening, names: [Text]) -> Text {
   match happening {
-    :filed(report) => "files {label(report, names)}: {describe_content(report.content)}"
-    :noted(content) => "is down, so its official will file later: {describe_content(content)}"
+    :filed(report) => "files {label(report, names)}: {describe_content(report.content, names)}"
+    :noted(content) =>
+      "is down, so its official will file later: {describe_content(content, names)}"
     :released(position, report) => "releases {label(report, names)} as #{position}"
     :waiting(holdup) => describe_holdup(holdup, names)
     :crashed => "crashes"
@@ -39,10 +40,16 @@ fn describe(happening: Happening, names: [Text]) -> Text {
   }
 }
 
-pub fn describe_content(content: Content) -> Text {
+pub fn describe_content(content: Content, names: [Text]) -> Text {
   match content {
     :original(_, text) => text
+    :amendment(target, text) => "amends {describe_reference(target, names)}: {text}"
+    :withdrawal(target) => "withdraws {describe_reference(target, names)}"
   }
+}
+
+fn describe_reference(reference: Reference, names: [Text]) -> Text {
+  "{names[reference.author]} {match_time.format(reference.made_at)}"
 }
 
 // A report's stamp and author, which are its place in the order.
@@ -100,4 +107,11 @@ test "names line up by their width on screen" {
   lines = List.filled_by(3, device => line(Entry { at: 0s, device, happening: :crashed }, names))
   expect lines
     == ["00:00.000  Zoe\u{308}   crashes", "00:00.000  ann   crashes", "00:00.000  主審  crashes"]
+}
+
+test "a correction is shown with the author and time of its original" {
+  target = Reference { author: 1, made_at: 12m }
+  names: List<Text> = ["ann", "bob"]
+  expect describe_content(:amendment(target, "Goal"), names) == "amends bob 12:00.000: Goal"
+  expect describe_content(:withdrawal(target), names) == "withdraws bob 12:00.000"
 }
