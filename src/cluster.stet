@@ -5,7 +5,7 @@ part guarantees, proofs/cluster
 
 import ./journal { Journal, holds, one_more }
 import ./node { Message, Node }
-import ./report { Content, NodeId, Report }
+import ./report { Content, NodeId, Reference, Report }
 
 // Identifies one copy of a message while it's in flight.
 pub type PacketId = Int
@@ -14,6 +14,9 @@ pub type Cluster {
   pub readonly nodes: List<Node>,
   pub readonly in_flight: Map<PacketId, Message>,
   next_packet: PacketId,
+
+  // The number of each original that's been filed. It only saves searching a node's disk.
+  numbers: Map<Reference, Size>,
 }
   claim are_consistent(@nodes)
   claim every _, message in @in_flight { is_genuine(message, @nodes) }
@@ -51,7 +54,7 @@ pub fn Cluster.new(node_count: Size) -> Cluster {
   claim every id in 0..node_count { result.filed_by(id).size == 0 }
 
   nodes = List.filled_by(node_count, id => Node(Journal(id, node_count)))
-  Cluster { nodes, in_flight: Map(), next_packet: 0 }
+  Cluster { nodes, in_flight: Map(), next_packet: 0, numbers: Map() }
 }
 
 // The node's log has every report that any node has filed.
@@ -74,8 +77,16 @@ pub fn Cluster.is_caught_up(self, id: NodeId) -> Bool {
   true
 }
 
-pub fn Cluster.file(edit self, id: NodeId, content: Content) -> ignorable Report {
+// A correction can only be filed by a node that holds its original, whether released or not.
+pub fn Cluster.can_file(self, id: NodeId, content: Content) -> Bool {
   require id < @nodes.size
+
+  target = content.target() else return true
+  @numbers.get(target) is some(number) and number < @nodes[id].journal.held[target.author].size
+}
+
+pub fn Cluster.file(edit self, id: NodeId, content: Content) -> ignorable Report {
+  require id < @nodes.size, @can_file(id, content)
   claim never panics except [one_more]
   claim result.content == content and @filed_by(id) == (old self).filed_by(id) + [result]
   claim every other in 0..@nodes.size {
@@ -83,6 +94,10 @@ pub fn Cluster.file(edit self, id: NodeId, content: Content) -> ignorable Report
   }
 
   report = @nodes[id].file(content)
+  if report.reference() is some(reference) and not @numbers.has(reference) {
+    @numbers[reference] = report.number
+  }
+
   proof step_keeps_consistency(old @nodes, @nodes, id)
   report
 }

@@ -17,8 +17,27 @@ fn Trial.release(edit self, id: NodeId) -> Bool {
   report = @cluster.release_next(id) else return false
   expect @agreed_order()[@seen[id].size] == report
   expect @cluster.nodes.all(node => node.journal.held[report.author].has(report))
+  if report.content.target() is some(target) {
+    expect @seen[id].any(earlier => earlier.reference() == target)
+  }
+
   @seen[id].push(report)
   true
+}
+
+// Files a report, or tries a correction. There are few times, so that they're often the same.
+fn Trial.file_at_random(edit self, id: NodeId, edit rng: random.Rng) {
+  target = Reference { author: rng.below(@cluster.nodes.size), made_at: rng.below(3) * 1s }
+  content: Content = match rng.below(4) {
+    0 => :amendment(target, "amendment {@filed.size}")
+    1 => :withdrawal(target)
+    else => :original(target.made_at, "report {@filed.size}")
+  }
+
+  on_disk = @cluster.nodes[id].journal.held[target.author]
+  is_held = on_disk.any(report => report.content is :original(at, _) and at == target.made_at)
+  expect @cluster.can_file(id, content) == (is_held or content is :original(_, _))
+  if @cluster.can_file(id, content) { @filed.push(@cluster.file(id, content)) }
 }
 
 // Takes any step at all. It picks packets at random, so some stay in flight for a very long time.
@@ -33,6 +52,7 @@ fn Trial.take_random_step(edit self, edit rng: random.Rng) {
     (15..=19, some(chosen)) => @cluster.lose(chosen)
     (20..=49, some(chosen)) => @cluster.deliver(chosen)
     (50..=69, _) => _ = @release(id)
+    (70..=72, _) => @file_at_random(id, edit rng)
     else => _ = @cluster.send_next(id)
   }
 }
@@ -97,4 +117,17 @@ test "a crash keeps the disk, and forgets acknowledgments and unsent messages" {
   cluster.crash(1)
   expect cluster.nodes[1].journal == disk
   expect cluster.release_next(1) is none and cluster.send_next(1) is none
+}
+
+test "a node can file a correction once the original is on its disk, even after a crash" {
+  var cluster = Cluster(3)
+  withdrawal = Content.withdrawal(Reference { author: 0, made_at: 5s })
+  expect not cluster.can_file(0, withdrawal)
+  cluster.file(0, :original(5s, "foul"))
+  expect cluster.can_file(0, withdrawal) and not cluster.can_file(1, withdrawal)
+
+  cluster.deliver(cluster.send_next(0) else panic("node 1 is due the report"))
+  cluster.crash(1)
+  expect cluster.release_next(1) is none
+  expect cluster.can_file(1, withdrawal) and not cluster.can_file(2, withdrawal)
 }
