@@ -4,6 +4,7 @@ import ./cluster { Cluster, PacketId }
 import ./faults { Faults }
 import ./holdup { Holdup, Status }
 import ./node { Message }
+import ./notebook { Notebook }
 import ./report { Content, NodeId, Report }
 import ./script { Cue, Script }
 
@@ -22,7 +23,7 @@ pub data Device {
   power: Power = :on,
   is_connected: Bool = true,
   recovering_until: Duration = 0s,
-  notebook: List<Content> = [],  // What the official has to file once the device is running again.
+  notebook: Notebook = Notebook(),
   is_timer_set: Bool = false,
   awaited: Report? = none,  // The next in line, at the last resend.
   announced: Holdup? = none,
@@ -146,7 +147,7 @@ fn Simulation.file(edit self, id: NodeId, content: Content) {
     @record(id, :filed(report))
     @run_node(id)
   } else {
-    @devices[id].notebook.push(content)
+    @devices[id].notebook.keep(content, lacks: none)
     @record(id, :noted(content))
   }
 }
@@ -239,7 +240,7 @@ fn Simulation.restart(edit self, id: NodeId) {
   @record(id, :restarted)
   @cluster.resend(id)
   @run_node(id)
-  for content in replace(edit @devices[id].notebook, []) { @file(id, content) }
+  while @devices[id].notebook.take_next() is some(content) { @file(id, content) }
 }
 
 // Lets a node release and send all that it can, and keeps its timer going while a report waits.

@@ -22,7 +22,7 @@ pub fn Tally.add(edit self, happening: Happening) {
 // Returns true if every device has released every report that any official made.
 pub fn is_complete(run: Simulation) -> Bool {
   claim result == every id, device in run.devices {
-    device.notebook.size == 0 and run.cluster.has_released_everything(id)
+    device.notebook.notes.size == 0 and run.cluster.has_released_everything(id)
   }
 
   for id in 0..run.devices.size {
@@ -33,7 +33,7 @@ pub fn is_complete(run: Simulation) -> Bool {
 }
 
 fn is_behind(run: Simulation, id: NodeId) -> Bool {
-  not run.cluster.is_caught_up(id) or not run.devices[id].notebook.is_empty()
+  not run.cluster.is_caught_up(id) or not run.devices[id].notebook.notes.is_empty()
 }
 
 pub fn describe(run: Simulation, tally: Tally, names: [Text]) -> Text {
@@ -67,7 +67,7 @@ pub fn describe(run: Simulation, tally: Tally, names: [Text]) -> Text {
 pub spec fn holds_up(run: Simulation, id: Int, waiter: Int) -> Bool {
   device = run.devices[waiter]
   is_stalled = (device.power != :on or not device.is_connected)
-    and (device.notebook.size > 0 or not run.cluster.has_released_everything(waiter))
+    and (device.notebook.notes.size > 0 or not run.cluster.has_released_everything(waiter))
 
   (id == waiter and is_stalled) or (device.power == :on and run.is_blamed_by(waiter, id))
 }
@@ -126,7 +126,7 @@ fn report_rows(run: Simulation, names: [Text]) -> List<List<Text>> {
   for report in waiting { rows.push(report_row("-", report, "nobody", names)) }
 
   for id, device in run.devices {
-    for content in device.notebook {
+    for content in device.notebook.in_order_made() {
       rows.push(["-", "-", names[id], "not filed", timeline.describe_content(content, names)])
     }
   }
