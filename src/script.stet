@@ -1,10 +1,18 @@
 // Reads the script of a match: which devices there are, and what happens to them and when.
 import ./match_time
-import ./report { NodeId }
+import ./report { NodeId, Reference }
 
 const max_devices = 100
 
-pub type Action = report(Text) | crash | restart | disconnect | reconnect
+pub type Action =
+  | report(Text)
+  | amend(Reference, Text)
+  | withdraw(Reference)
+  | crash
+  | restart
+  | disconnect
+  | reconnect
+
 pub data Cue { at: Duration, device: NodeId, action: Action }
 
 pub type Script {
@@ -32,7 +40,7 @@ pub table Problem | message: Str {
   repeated_name   | "two devices have the same name"
   bad_time        | "expected a time such as 12:05 or 12:05.250"
   unknown_device  | "expected the name of one of the devices"
-  unknown_action  | "expected report, crash, restart, disconnect or reconnect"
+  unknown_action  | "expected report, amend, withdraw, crash, restart, disconnect or reconnect"
   empty_report    | "the report has no text"
   extra_text      | "only a report takes text"
 }
@@ -93,15 +101,29 @@ fn parse_cue(line: Str, names: [Text]) -> Cue {
   (verb, text) = first_word(after_name)
   Cue {
     at: match_time.parse(time) else fail Problem.bad_time,
-    device: names.find_where(each_name => each_name == name) else fail Problem.unknown_device,
-    action: parse_action(verb, text),
+    device: parse_device(name, names),
+    action: parse_action(verb, text, names),
   }
 }
 
-fn parse_action(verb: Str, text: Str) -> Action {
+fn parse_device(name: Str, names: [Text]) -> NodeId {
+  names.find_where(each_name => each_name == name) else fail Problem.unknown_device
+}
+
+fn parse_action(verb: Str, text: Str, names: [Text]) -> Action {
   action: Action = match verb {
     "report" if text.is_empty() => fail Problem.empty_report
     "report" => return :report(text)
+    "amend" => {
+      (target, new_text) = parse_reference(text, names)
+      if new_text.is_empty() { fail Problem.empty_report }
+      return :amend(target, new_text)
+    }
+    "withdraw" => {
+      (target, rest) = parse_reference(text, names)
+      if not rest.is_empty() { fail Problem.extra_text }
+      return :withdraw(target)
+    }
     "crash" => :crash
     "restart" => :restart
     "disconnect" => :disconnect
@@ -111,6 +133,15 @@ fn parse_action(verb: Str, text: Str) -> Action {
 
   if not text.is_empty() { fail Problem.extra_text }
   action
+}
+
+// Reads an author and a time, and returns what follows them too.
+fn parse_reference(text: Str, names: [Text]) -> (Reference, Str) {
+  (name, after_name) = first_word(text)
+  (time, rest) = first_word(after_name)
+  author = parse_device(name, names)
+  made_at = match_time.parse(time) else fail Problem.bad_time
+  (Reference { author, made_at }, rest)
 }
 
 // Returns the first word, and what follows it.

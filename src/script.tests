@@ -147,3 +147,33 @@ test "a list of any length is refused for the first of its problems, if it has a
     expect parse(text).names == names.sorted()
   }
 }
+
+test "a correction names its original by author and time" {
+  script = parse("""
+    devices bob ann
+    0:01 bob report   Goal
+    0:02 ann amend    bob  00:01.000  Own goal,  #4
+    0:03 bob withdraw\tbob\t0:01.0
+    """)
+
+  goal = Reference { author: 1, made_at: 1s }
+  expect script.cues[1..] == [
+    Cue { at: 2s, device: 0, action: :amend(goal, "Own goal,  #4") },
+    Cue { at: 3s, device: 1, action: :withdraw(goal) },
+  ]
+}
+
+fn correction_refusal(action: Str) -> (Int, Problem)? {
+  refusal("devices ann\n0:01 ann report Goal\n0:02 ann {action}")
+}
+
+test correction_refusal {
+  "amend"                 => (3, :unknown_device)
+  "amend bob 0:01 Foul"   => (3, :unknown_device)
+  "withdraw bob soon now" => (3, :unknown_device)
+  "amend ann Foul"        => (3, :bad_time)
+  "withdraw ann"          => (3, :bad_time)
+  "withdraw ann 0:1 now"  => (3, :bad_time)
+  "amend ann 0:01"        => (3, :empty_report)
+  "withdraw ann 0:01 now" => (3, :extra_text)
+}

@@ -45,6 +45,7 @@ pub fn Device.status(self, now: Duration) -> Status {
 pub type Happening =
   | filed(Report)
   | noted(Content)
+  | lacks_original(Content)
   | released(position: Size, Report)
   | waiting(Holdup)
   | crashed
@@ -124,7 +125,9 @@ pub fn Simulation.step(edit self) -> List<Entry>? {
 fn Simulation.play(edit self, cue: Cue) {
   id = cue.device
   match cue.action {
-    :report(text) => @file(id, :original(cue.at, text))
+    :report(text) => @file_or_keep(id, :original(cue.at, text))
+    :amend(target, text) => @file_or_keep(id, :amendment(target, text))
+    :withdraw(target) => @file_or_keep(id, :withdrawal(target))
     :crash => @crash(id, :off)
     :restart => {
       @crash(id, :off)
@@ -141,15 +144,26 @@ fn Simulation.play(edit self, cue: Cue) {
   }
 }
 
-fn Simulation.file(edit self, id: NodeId, content: Content) {
-  if @devices[id].power == :on {
-    report = @cluster.file(id, content)
-    @record(id, :filed(report))
-    @run_node(id)
+fn Simulation.file_or_keep(edit self, id: NodeId, content: Content) {
+  is_on = @devices[id].power == :on
+  can_file = @cluster.can_file(id, content)
+  if is_on and can_file {
+    @file(id, content)
   } else {
-    @devices[id].notebook.keep(content, lacks: none)
-    @record(id, :noted(content))
+    @devices[id].notebook.keep(content, lacks: if can_file { none } else { content.target() })
+    @record(id, if is_on { :lacks_original(content) } else { :noted(content) })
   }
+}
+
+fn Simulation.file(edit self, id: NodeId, content: Content) {
+  report = @cluster.file(id, content)
+  @devices[id].notebook.notice(report)
+  @record(id, :filed(report))
+  @run_node(id)
+}
+
+fn Simulation.file_from_notebook(edit self, id: NodeId) {
+  while @devices[id].notebook.take_next() is some(content) { @file(id, content) }
 }
 
 fn Simulation.arrive(edit self, packet: PacketId) {
@@ -162,7 +176,11 @@ fn Simulation.arrive(edit self, packet: PacketId) {
   }
 
   @record(id, :received(message))
+  held_before = @cluster.nodes[id].journal.held[message.from].size
   @cluster.deliver(packet)
+  for report in @cluster.nodes[id].journal.held[message.from][held_before..] {
+    @devices[id].notebook.notice(report)
+  }
 
   // A random crash strikes at an awkward moment: the message is saved, but not yet answered.
   if @faults.crash_downtime() is some(downtime) {
@@ -170,6 +188,7 @@ fn Simulation.arrive(edit self, packet: PacketId) {
     @schedule(@now + downtime, :reboot(id))
   } else {
     @run_node(id)
+    @file_from_notebook(id)
   }
 }
 
@@ -240,7 +259,7 @@ fn Simulation.restart(edit self, id: NodeId) {
   @record(id, :restarted)
   @cluster.resend(id)
   @run_node(id)
-  while @devices[id].notebook.take_next() is some(content) { @file(id, content) }
+  @file_from_notebook(id)
 }
 
 // Lets a node release and send all that it can, and keeps its timer going while a report waits.

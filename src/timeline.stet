@@ -28,6 +28,10 @@ fn describe(happening: Happening, names: [Text]) -> Text {
     :filed(report) => "files {label(report, names)}: {describe_content(report.content, names)}"
     :noted(content) =>
       "is down, so its official will file later: {describe_content(content, names)}"
+    :lacks_original(content) => {
+      text = describe_content(content, names)
+      "doesn't hold that report yet, so its official will file later: {text}"
+    }
     :released(position, report) => "releases {label(report, names)} as #{position}"
     :waiting(holdup) => describe_holdup(holdup, names)
     :crashed => "crashes"
