@@ -609,3 +609,15 @@ test "a correction that's never filed is listed, and leaves the record provision
     }
   })
 }
+
+test "a correction that doesn't name exactly one earlier report is refused" with scenarios {
+  (cues, line_number) = each(
+    ("0:01 bob withdraw ann 0:01\n0:01 ann report Goal\n", 2),
+    ("0:01 ann report Foul\n0:01 ann report Yellow card\n0:02 bob amend ann 0:01 Red card\n", 4),
+  )
+
+  with_tool(() => {
+    expect run_command("-", input: "devices ann bob\n{cues}")
+      == refusal("line {line_number}: expected the author and time of exactly one earlier report")
+  })
+}

@@ -43,26 +43,55 @@ pub table Problem | message: Str {
   unknown_action  | "expected report, amend, withdraw, crash, restart, disconnect or reconnect"
   empty_report    | "the report has no text"
   extra_text      | "only a report takes text"
+  no_original     | "expected the author and time of exactly one earlier report"
 }
 
 pub data BadLine { line_number: Int, problem: Problem }
 
 pub fn parse(text: Str) -> Script {
-  var names = List<Text>(), cues = List<Cue>()
+  var names = List<Text>(), cues = List<Cue>(), line_numbers = List<Int>()
   for index, raw_line in text.trim_prefix("\u{FEFF}").lines() {
     line = raw_line.replace("\t", " ").trim()
     {
       if line.chars.any(c => c.is_unsafe_to_print()) { fail Problem.unprintable }
       if line.is_empty() or line.starts_with("#") { continue }
-      if names.is_empty() { names = parse_names(line) } else { cues.push(parse_cue(line, names)) }
+      if names.is_empty() {
+        names = parse_names(line)
+      } else {
+        cues.push(parse_cue(line, names))
+        line_numbers.push(index + 1)
+      }
     } catch problem {
       fail BadLine { line_number: index + 1, problem }
     }
   }
 
   if names.is_empty() { fail BadLine { line_number: 1, problem: :no_devices } }
+  if find_bad_correction(cues) is some(index) {
+    fail BadLine { line_number: line_numbers[index], problem: :no_original }
+  }
+
   cues.sort_by(cue => cue.at)
   Script { names, cues }
+}
+
+// Finds the first correction that doesn't name exactly one report, or doesn't play after it. The
+// cues are in the order written.
+fn find_bad_correction(cues: [Cue]) -> Size? {
+  var positions = Map<Reference, Size>(), ambiguous = Set<Reference>()
+  for index, cue in cues {
+    if cue.action is not :report(_) { continue }
+    reference = Reference { author: cue.device, made_at: cue.at }
+    if positions.has(reference) { ambiguous.add(reference) } else { positions[reference] = index }
+  }
+
+  for index, cue in cues {
+    (:amend(target, _) | :withdraw(target)) = cue.action else continue
+    original = positions.get(target) else return index
+    if ambiguous.has(target) or (cue.at, index) < (target.made_at, original) { return index }
+  }
+
+  none
 }
 
 fn parse_names(line: Str) -> List<Text> {

@@ -177,3 +177,45 @@ test correction_refusal {
   "amend ann 0:01"        => (3, :empty_report)
   "withdraw ann 0:01 now" => (3, :extra_text)
 }
+
+test "a correction can't be corrected, and doesn't make a report at its time ambiguous" {
+  text = "devices ann\n0:01 ann report Goal\n0:02 ann withdraw ann 0:01\n0:03 ann withdraw ann 0:02"
+  expect refusal(text) == (4, :no_original)
+  expect refusal("{text}\n0:02 ann report Foul") == none
+}
+
+test "any other bad line is reported before a correction that matches nothing" {
+  expect refusal("devices ann\n0:02 ann withdraw ann 0:01\n0:03 ann report") == (3, :empty_report)
+}
+
+type Name = ann | bob
+type Deed = report | crash | amend(Name, Second) | withdraw(Name, Second)
+
+test "a script is refused at the first correction that doesn't follow its one report" (
+  all_lines: List<(Second, Name, Deed)>,
+) {
+  // A long script nearly always has a bad correction, so each one that's found is taken out.
+  var lines = copy all_lines
+  loop {
+    var text = "devices ann bob\n", first_bad: Int? = none
+    for index, (second, name, deed) in lines {
+      text.add("\n0:0{second} {name.name} ")
+      text.add(match deed {
+        :report => "report Goal\n"
+        :crash => "crash\n"
+        :amend(author, at) => "amend {author.name} 00:0{at}.0 Foul\n"
+        :withdraw(author, at) => "withdraw {author.name} 0:0{at}\n"
+      })
+
+      (:amend(author, at) | :withdraw(author, at)) = deed else continue
+      played =
+        lines.filter(line => line.0 < second) + lines[..index].filter(line => line.0 == second)
+      original = (at, author, Deed.report)
+      is_good = lines.count(line => line == original) == 1 and played.has(original)
+      if not is_good and first_bad is none { first_bad = index }
+    }
+
+    expect refusal(text) == first_bad.map(index => (2 * index + 3, Problem.no_original))
+    _ = lines.remove(first_bad else return)
+  }
+}
