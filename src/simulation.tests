@@ -1,5 +1,6 @@
 import ./faults { Conditions }
 import ./helpers { text_of }
+import ./report { Reference }
 
 const calm = Conditions { loss: 0.0, repeat: 0.0, delay: 1ms, crash: 0.0, downtime: 1ms }
 const stormy = Conditions { loss: 40.0, repeat: 30.0, delay: 2s, crash: 5.0, downtime: 3s }
@@ -108,15 +109,32 @@ test "each cause of a wait is announced once, when it has lasted about 2 seconds
 
 type Official = ann | bob | cy | di
 type Verb = report | crash | restart | disconnect | reconnect
-data Line { tenths: u8, official: Official, verb: Verb, reports_too: Bool }
+type Lag = Int where 0 <= it <= 40
+data Correction { tenths_later: Lag, official: Official, withdraws: Bool }
+data Line { tenths: u8, official: Official, verb: Verb, reports_too: Bool, correction: Correction? }
+
+fn Line.has_report(self) -> Bool { @verb == :report or @reports_too }
+
+// A script can only correct a report that's alone in having its author and time.
+fn Line.correction_among(self, lines: [Line]) -> Correction? {
+  alike = lines.filter(line => (line.tenths, line.official) == (@tenths, @official))
+  if @has_report() and alike.count(line => line.has_report()) == 1 { @correction } else { none }
+}
+
+fn time_of(tenths: Int) -> Text { "0:{(tenths / 10).zero_pad(2)}.{tenths % 10}" }
 
 // Writes a script in which every device is back by 00:30.
 fn script_of(lines: [Line]) -> Text {
   var text = "devices ann bob cy di\n"
   for index, line in lines {
-    start = "0:{(line.tenths / 10).zero_pad(2)}.{line.tenths % 10} {line.official.name}"
-    if line.verb == :report or line.reports_too { text.add("{start} report number {index}\n") }
+    start = "{time_of(line.tenths)} {line.official.name}"
+    if line.has_report() { text.add("{start} report number {index}\n") }
     if line.verb != :report { text.add("{start} {line.verb.name}\n") }
+
+    Correction { tenths_later, official, withdraws } = line.correction_among(lines) else continue
+    target = "{line.official.name} {time_of(line.tenths)}"
+    action = if withdraws { "withdraw {target}" } else { "amend {target} amended {index}" }
+    text.add("{time_of(Int(line.tenths) + tenths_later)} {official.name} {action}\n")
   }
 
   for official in Official.all {
@@ -137,7 +155,8 @@ test "in any match, each device releases every report once, in the agreed order,
     else => none
   })
 
-  expect filed.size == lines.count(line => line.verb == :report or line.reports_too)
+  correction_count = lines.count(line => line.correction_among(lines) is not none)
+  expect filed.size == lines.count(line => line.has_report()) + correction_count
   agreed = filed.sorted_by(report => (report.stamp, Official.all[report.author].name))
   for id in 0..4 { expect run.released_by(id) == agreed }
   expect run.simulation.now < 10m and run.simulation.cluster.in_flight.is_empty()
@@ -486,4 +505,95 @@ test "in any match, a run ends within a resend of having nothing left to do" (
   }
 
   expect if is_busy { simulation.now == 90s } else { simulation.now - last_entry_at <= 500ms }
+}
+
+test "in any match, what's made is filed in order, as soon as its device is on and has the original" (
+  lines: List<Line>,
+  seed: u64,
+  is_stormy: Bool,
+) {
+  faults = Faults(if is_stormy { stormy } else { calm }, seed)
+  var simulation = Simulation(script.parse(script_of(lines)), faults, 10m)
+
+  // These go by the timeline alone, and not by any disk or notebook.
+  var held = List.filled(4, List<Report>()), kept = List.filled(4, List<Content>())
+  while simulation.step() is some(entries) {
+    for entry in entries {
+      id = entry.device
+      match entry.happening {
+        :received(message) => for report in message.reports {
+          next_number = held[id].count(other => other.author == report.author)
+          if report.number == next_number { held[id].push(report) }
+        }
+        :noted(content) => kept[id].push(content)
+        :lacks_original(content) => {
+          expect not has_original(held[id], content) and not kept[id].has(content)
+          kept[id].push(content)
+        }
+        :filed(report) => {
+          expect has_original(held[id], report.content)
+          if kept[id].find_where(content => has_original(held[id], content)) is some(first) {
+            expect kept[id].remove(first) == report.content
+          }
+
+          held[id].push(report)
+        }
+        else => {}
+      }
+    }
+
+    for id, device in simulation.devices {
+      expect device.power != :on or not kept[id].any(content => has_original(held[id], content))
+    }
+  }
+
+  expect kept.all(notes => notes.is_empty())
+  log = simulation.cluster.nodes[0].journal.log
+  for position, report in log { expect has_original(log[..position], report.content) }
+}
+
+// Returns true if the content corrects one of these reports, or isn't a correction.
+fn has_original(reports: [Report], content: Content) -> Bool {
+  (:amendment(target, _) | :withdrawal(target)) = content else return true
+  reports.any(report => {
+    report.author == target.author and report.content is :original(at, _) and at == target.made_at
+  })
+}
+
+test "a kept correction is filed after its device has released and sent what it would anyway" {
+  run = Run("devices ann bob\n0:00 ann report foul\n0:00 bob withdraw ann 0:00")
+  at_arrival = run.entries.filter(entry => entry.at == 1ms).map(entry => entry.happening)
+  expect at_arrival is [:received(_), :released(_, _), :sent(_, _), :filed(_), :sent(_, _)]
+}
+
+test "a correction outlasts a crash that strikes as its original arrives" (seed: u64) {
+  fragile = Conditions { ..calm, crash: 100.0, downtime: 1m }
+  run = Run("devices ann bob\n0:00 ann report foul\n0:00 bob withdraw ann 0:00", fragile, seed)
+  bobs = run.entries.filter(entry => entry.device == 1 and entry.happening is not :missed(_))
+  expect bobs.map(entry => entry.happening)
+    is [:lacks_original(_), :received(_), :crashed, :restarted, :sent(_, _), :filed(_), ..]
+}
+
+test "a restart files an official's correction of their own kept report in its turn" {
+  run = Run("""
+    devices ann bob
+    0:00 ann crash
+    0:00 bob crash
+    0:01 bob report offside
+    0:02 ann withdraw bob 0:01
+    0:03 ann report foul
+    0:04 ann amend ann 0:03 dive
+    0:05 ann report card
+    0:06 ann restart
+    """)
+
+  expect run.simulation.cluster.nodes[0].journal.held[0].map(report => report.content) == [
+    :original(3s, "foul"),
+    :amendment(Reference { author: 0, made_at: 3s }, "dive"),
+    :original(5s, "card"),
+  ]
+
+  // The withdrawal still waits, and has had its line in the timeline.
+  expect run.simulation.devices[0].notebook.in_order_made() is [:withdrawal(_)]
+  expect run.entries.all(entry => entry.happening is not :lacks_original(_))
 }
