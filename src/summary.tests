@@ -1,6 +1,7 @@
 import ./faults { Conditions, Faults }
 import ./holdup { Holdup }
-import ./report { Content }
+import ./record { Record, Row }
+import ./report { Content, Reference }
 import ./script
 import ./simulation { Entry }
 
@@ -45,6 +46,13 @@ test "every silent device that's behind is blamed, in order of name" {
 
   // Ann is only waiting for Cy, and Bob is behind only with his own log.
   expect blamed_after("0:01 cy crash; 0:02 ann report foul; 0:03 bob crash") == ["bob", "cy"]
+}
+
+test "a kept correction is something left to file, so its device is blamed if it's silent" {
+  kept = "0:01 bob crash; 0:02 bob report foul; 0:03 ann withdraw bob 0:02"
+  expect blamed_after(kept) == ["bob"]
+  expect blamed_after("{kept}; 0:04 ann {each("crash", "disconnect")}") == ["ann", "bob"]
+  expect blamed_after("0:01 bob report foul; 0:02 ann crash; 0:03 ann withdraw bob 0:01") == ["ann"]
 }
 
 test "a run that doesn't finish blames someone, and only devices that were left silent" (
@@ -93,10 +101,10 @@ type Spectator {
 fn Spectator.watch(edit self, entry: Entry) {
   id = entry.device
   match entry.happening {
-    :noted(content) => @unfiled.push((id, content))
+    :noted(content) | :lacks_original(content) => @unfiled.push((id, content))
     :filed(report) => {
       @filed.push(report)
-      @unfiled.retain(note => note != (id, report.content))
+      if @unfiled.find((id, report.content)) is some(index) { _ = @unfiled.remove(index) }
     }
     :released(_, report) => @released.push((id, report))
     :crashed | :restarted => @is_down[id] = entry.happening is :crashed
@@ -124,16 +132,58 @@ fn Spectator.rows(self) -> List<Text> {
   })
 }
 
-test "wherever a run is cut off, its summary agrees with its timeline" (
-  lines: List<Line>,
+// Works out the record by hand, making each correction as it comes.
+fn Spectator.record(self) -> Record {
+  var rows = List<Row>(), withdrawn_count = 0
+  for (id, report) in @released {
+    if id != 0 or @released.count(release => release.1 == report) < 3 { continue }
+    at = rows.find_where(row => {
+      report.content.target() == Reference { author: row.author, made_at: row.made_at }
+    })
+
+    match (report.content, at) {
+      (:original(made_at, text), _) => {
+        place = rows.count(row => row.made_at <= made_at)
+        rows.insert(place, Row { made_at, author: report.author, text })
+      }
+      (:amendment(_, text), some(index)) => {
+        rows[index].text = text
+        rows[index].amended_by = report.author
+      }
+      (:withdrawal(_), some(index)) => {
+        _ = rows.remove(index)
+        withdrawn_count += 1
+      }
+      else => {}
+    }
+  }
+
+  Record { rows, withdrawn_count }
+}
+
+data Correction { ms_later: u8, official: Official, withdraws: Bool }
+type Corrections = List<Correction> where it.size <= 3
+
+test "wherever a run is cut off, its summary and its record agree with its timeline" (
+  lines: List<(Line, Corrections)>,
   seed: u64,
   overtime_ms: u8,
 ) {
-  var text = "devices ann bob cy\n0:00 cy report incident\n"
-  for index, line in lines {
+  var text = "devices ann bob cy\n0:00 cy report incident\n", made_count = lines.size + 1
+  originals = lines.map(((line, _)) => (line.ms, line.official)) + [(0, :cy)]
+  for index, (line, corrections) in lines {
     start = "0:00.{line.ms.zero_pad(3)} {line.official.name}"
     text.add("{start} report incident {index}\n")
     if line.verb != :report { text.add("{start} {line.verb.name}\n") }
+    if originals.count(original => original == (line.ms, line.official)) > 1 { continue }
+
+    target = "{line.official.name} 0:00.{line.ms.zero_pad(3)}"
+    for Correction { ms_later, official, withdraws } in corrections {
+      made_count += 1
+      at = match_time.format((Int(line.ms) + ms_later) * 1ms)
+      action = if withdraws { "withdraw {target}" } else { "amend {target} incident {made_count}" }
+      text.add("{at} {official.name} {action}\n")
+    }
   }
 
   conditions = Conditions { loss: 10.0, repeat: 10.0, delay: 20ms, crash: 15.0, downtime: 300ms }
@@ -145,9 +195,12 @@ test "wherever a run is cut off, its summary agrees with its timeline" (
   }
 
   shown = describe(run, Tally(), names).lines().map(line => line.words().list().join(" "))
-  expect shown.filter(line => line.contains("incident")) == spectator.rows()
+  expect shown.filter(line => line.contains("incident") or line.contains("withdraws"))
+    == spectator.rows()
 
-  is_finished = spectator.released.size == 3 * (lines.size + 1)
+  expect Record(run.cluster) == spectator.record()
+
+  is_finished = spectator.released.size == 3 * made_count
   expect is_complete(run) == is_finished and culprits(run).is_empty() == is_finished
   if is_finished { return }
   for id, name in names {
