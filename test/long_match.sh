@@ -17,6 +17,22 @@ reports() {
   }'
 }
 
+# Prints such a script for 6 devices, in which d0 corrects each report as soon as it's made. It
+# withdraws every fifth one, and amends the others.
+corrected_reports() {
+  reports 6 "$1" | awk '{ print } $3 == "report" {
+    if ($5 % 5 == 0) print $1, "d0 withdraw", $2, $1
+    else print $1, "d0 amend", $2, $1, "dive", $5
+  }'
+}
+
+# Checks the record of 50,000 corrected reports against the script.
+expect_record() {
+  grep -qx 'Final record: 40,000 standing, 10,000 withdrawn.' out
+  awk '$3 == "amend" { print $4, $2, $6, $7 }' match > standing
+  sed '1,/^time /d' out | awk '{ print $2, $3, $4, $5 }' | cmp - standing
+}
+
 # Checks that each device released all that was filed, by stamp and then by name.
 expect_agreement() {
   awk '$3 == "files" { sub(":$", "", $4); print $4 }' out | sort -t / -k 1,1n -k 2,2 > agreed
@@ -33,6 +49,20 @@ echo "100,000 reports, all held up by a device that's down for two hours"
 "$PROGRAM" match > out
 expect_agreement 6 100000
 awk '$3 == "releases" && $1 + 0 < 120 { exit 1 }' out
+
+echo "100,000 lines, half of them corrections"
+corrected_reports 50000 > match
+"$PROGRAM" match --record > out
+expect_agreement 6 100000
+expect_record
+
+echo "The same, with the corrections kept by an official who is cut off for an hour"
+printf '0:00 d0 disconnect\n60:00 d0 reconnect\n' >> match
+
+# One author's backlog goes 32 reports at a time, which takes longer than the usual overtime.
+"$PROGRAM" match --record --overtime 1h > out
+expect_agreement 6 100000
+expect_record
 
 echo "30 devices on a bad network"
 reports 30 300 | "$PROGRAM" - --loss 50 --repeat 30 --delay 2s > out
