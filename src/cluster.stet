@@ -88,7 +88,7 @@ pub fn Cluster.can_file(self, id: NodeId, content: Content) -> Bool {
 pub fn Cluster.file(edit self, id: NodeId, content: Content) -> ignorable Report {
   require id < @nodes.size, @can_file(id, content)
   claim never panics except [one_more]
-  claim result.content == content and @filed_by(id) == (old self).filed_by(id) + [result]
+  claim result.content.value == content and @filed_by(id) == (old self).filed_by(id) + [result]
   claim every other in 0..@nodes.size {
     if other != id { @filed_by(other) == (old self).filed_by(other) }
   }

@@ -84,11 +84,11 @@ pub fn Journal.witness(edit self, stamp: Stamp) {
 }
 
 pub fn Journal.file(edit self, content: Content) -> Report {
-  claim result.content == content and result.author == @owner and result.stamp > old @clock
+  claim result.content.value == content and result.author == @owner and result.stamp > old @clock
   claim @held[@owner] == old @held[@owner] + [result]
 
   stamp = @tick()
-  report = Report { author: @owner, number: @held[@owner].size, stamp, content }
+  report = Report { author: @owner, number: @held[@owner].size, stamp, content: Frozen.of(content) }
   @held[@owner].push(report)
   report
 }

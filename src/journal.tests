@@ -1,7 +1,7 @@
 import ./helpers { original }
 
 fn report_by(author: NodeId, number: Size, stamp: Stamp) -> Report {
-  Report { author, number, stamp, content: original("foul") }
+  Report { author, number, stamp, content: Frozen.of(original("foul")) }
 }
 
 test "the clock advances with each event, and passes any stamp that it's shown" {
@@ -9,7 +9,7 @@ test "the clock advances with each event, and passes any stamp that it's shown" 
   expect journal.file(original("foul")).stamp == 1
   journal.witness(10)
   expect journal.file(original("goal"))
-    == Report { author: 0, number: 1, stamp: 12, content: original("goal") }
+    == Report { author: 0, number: 1, stamp: 12, content: Frozen.of(original("goal")) }
   journal.witness(3)
   expect journal.tick() == 14
 }

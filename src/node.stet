@@ -107,7 +107,7 @@ pub spec fn Node.needs_answer_from(self, peer: Int) -> Bool {
 
 pub fn Node.file(edit self, content: Content) -> ignorable Report {
   claim @kept_log_of(old self) and @latest == old @latest
-  claim result.content == content and @journal.filed() == (old @journal).filed() + [result]
+  claim result.content.value == content and @journal.filed() == (old @journal).filed() + [result]
   claim every author in 0..@latest.size {
     if author != @journal.owner { @journal.held[author] == old @journal.held[author] }
   }

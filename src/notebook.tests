@@ -19,7 +19,13 @@ test "notes come out in the order made, skipping those that must still wait" (st
       }
       :get_original(second) => {
         content = Content.original(second * 1s, "foul")
-        notebook.notice(Report { author: 0, number: held.size, stamp: index, content })
+        notebook.notice(Report {
+          author: 0,
+          number: held.size,
+          stamp: index,
+          content: Frozen.of(content),
+        })
+
         held.add(Reference { author: 0, made_at: second * 1s })
       }
       :file => {

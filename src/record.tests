@@ -5,7 +5,7 @@ fn log_of(reports: [(NodeId, Content)]) -> List<Report> {
   List.filled_by(reports.size, index => {
     (author, content) = reports[index]
     number = reports[..index].count(earlier => earlier.0 == author)
-    Report { author, number, stamp: index + 1, content }
+    Report { author, number, stamp: index + 1, content: Frozen.of(content) }
   })
 }
 

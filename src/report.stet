@@ -27,7 +27,7 @@ pub data Report {
   author: NodeId,
   number: Size,  // How many reports the author had filed before this one. It reveals a gap.
   stamp: Stamp,
-  content: Content,
+  content: Frozen<Content>,  // Shared, since a backlog puts millions of copies in flight.
 }
 
 // Returns how a correction would name this report, or none if it's a correction itself.
@@ -43,9 +43,9 @@ pub fn Report.precedes(self, other: Report) -> Bool {
 }
 
 test "the stamp decides the order, and the author breaks a tie" {
-  first = Report { author: 1, number: 0, stamp: 4, content: :original(0s, "goal") }
-  second = Report { author: 0, number: 1, stamp: 5, content: :original(0s, "foul") }
-  third = Report { author: 1, number: 1, stamp: 5, content: :original(0s, "corner") }
+  first = Report { author: 1, number: 0, stamp: 4, content: Frozen.of(:original(0s, "goal")) }
+  second = Report { author: 0, number: 1, stamp: 5, content: Frozen.of(:original(0s, "foul")) }
+  third = Report { author: 1, number: 1, stamp: 5, content: Frozen.of(:original(0s, "corner")) }
   expect first.precedes(second) and second.precedes(third)
   expect not third.precedes(second) and not second.precedes(first) and not first.precedes(first)
 }

@@ -533,7 +533,7 @@ test "in any match, what's made is filed in order, as soon as its device is on a
         :filed(report) => {
           expect has_original(held[id], report.content)
           if kept[id].find_where(content => has_original(held[id], content)) is some(first) {
-            expect kept[id].remove(first) == report.content
+            expect kept[id].remove(first) == report.content.value
           }
 
           held[id].push(report)
@@ -587,7 +587,7 @@ test "a restart files an official's correction of their own kept report in its t
     0:06 ann restart
     """)
 
-  expect run.simulation.cluster.nodes[0].journal.held[0].map(report => report.content) == [
+  expect run.simulation.cluster.nodes[0].journal.held[0].map(report => report.content.value) == [
     :original(3s, "foul"),
     :amendment(Reference { author: 0, made_at: 3s }, "dive"),
     :original(5s, "card"),

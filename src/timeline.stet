@@ -96,7 +96,7 @@ table fate(copies: Size) -> Str {
 
 test "a holdup names its culprits first, and then what's missing" {
   holdup = Holdup {
-    report: Report { author: 0, number: 0, stamp: 7, content: :original(0s, "foul") },
+    report: Report { author: 0, number: 0, stamp: 7, content: Frozen.of(:original(0s, "foul")) },
     obstacles: [(1, :not_acknowledged), (2, :reports_on_their_way), (3, :not_acknowledged)],
     culprits: [(0, :down), (2, :running)],
   }
