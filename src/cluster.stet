@@ -20,6 +20,7 @@ pub type Cluster {
 }
   claim are_consistent(@nodes)
   claim every _, message in @in_flight { is_genuine(message, @nodes) }
+  claim is_index_of(@numbers, @nodes) and are_corrections_later(@nodes, @numbers)
   claim every packet, _ in @in_flight { packet <= @next_packet }
 
   // A released report is never reordered or dropped: a log only ever grows at its end.
@@ -80,8 +81,14 @@ pub fn Cluster.is_caught_up(self, id: NodeId) -> Bool {
 // A correction can only be filed by a node that holds its original, whether released or not.
 pub fn Cluster.can_file(self, id: NodeId, content: Content) -> Bool {
   require id < @nodes.size
+  claim result == match content {
+    :original(_, _) => true
+    :amendment(target, _) | :withdrawal(target) => target.author < @nodes.size
+      and any report in @nodes[id].journal.held[target.author] { report.is_named_by(target) }
+  }
 
   target = content.target() else return true
+  proof index_covers_the_disk(self, id, target)
   @numbers.get(target) is some(number) and number < @nodes[id].journal.held[target.author].size
 }
 

@@ -42,3 +42,18 @@ pub proof fn log_waits_for_everyone(cluster: Cluster, id: NodeId, released: Repo
     prove knows_the_truth(cluster.nodes[id], cluster.nodes[released.author].journal)
   }
 }
+
+pub proof fn correction_follows_its_original(cluster: Cluster, id: NodeId, position: Size) {
+  require id < cluster.nodes.size, position < cluster.log(id).size
+  claim if cluster.log(id)[position].content is :amendment(target, _) | :withdrawal(target) {
+    any earlier in 0..position { cluster.log(id)[earlier].is_named_by(target) }
+  }
+
+  correction = cluster.log(id)[position]
+  target = correction.content.target() else return
+  log_has_only_what_was_filed(cluster, id, correction)
+
+  // The original has a lower stamp, and no log skips a report.
+  original = cluster.filed_by(target.author)[cluster.numbers[target]]
+  log_skips_nothing(cluster, id, correction, original)
+}

@@ -30,6 +30,10 @@ pub data Report {
   content: Frozen<Content>,  // Shared, since a backlog puts millions of copies in flight.
 }
 
+pub spec fn Report.is_named_by(self, target: Reference) -> Bool {
+  @author == target.author and @content is :original(made_at, _) and made_at == target.made_at
+}
+
 // Returns how a correction would name this report, or none if it's a correction itself.
 pub fn Report.reference(self) -> Reference? {
   :original(made_at, _) = @content else return none

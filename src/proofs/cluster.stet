@@ -50,6 +50,36 @@ spec fn is_genuine(message: Message, nodes: [Node]) -> Bool {
   message.from < nodes.size and message.is_true_of(nodes[message.from].journal)
 }
 
+// `numbers` has each original that's been filed, or the first of those that share a reference.
+spec fn is_index_of(numbers: Map<Reference, Size>, nodes: [Node]) -> Bool {
+  (every target, number in numbers {
+    target.author < nodes.size
+      and number < nodes[target.author].journal.filed().size
+      and nodes[target.author].journal.filed()[number].is_named_by(target)
+  })
+    and every id in 0..nodes.size {
+      every report in nodes[id].journal.filed() {
+        if report.reference() is some(target) {
+          numbers.get(target) is some(number) and number <= report.number
+        }
+      }
+    }
+}
+
+// Each correction that's been filed has an original, with a lower stamp.
+spec fn are_corrections_later(nodes: [Node], numbers: Map<Reference, Size>) -> Bool {
+  every id in 0..nodes.size {
+    every report in nodes[id].journal.filed() {
+      if report.content.target() is some(target) {
+        numbers.get(target) is some(number)
+          and target.author < nodes.size
+          and number < nodes[target.author].journal.filed().size
+          and nodes[target.author].journal.filed()[number].stamp < report.stamp
+      }
+    }
+  }
+}
+
 proof fn growth_keeps_messages(before: [Node], after: [Node], id: Size) {
   require differ_only_at(before, after, id), after[id].journal.grew_from(before[id].journal)
   claim every message: Message {
@@ -129,5 +159,22 @@ proof fn released_counts_what_is_in_the_log(cluster: Cluster, id: NodeId, author
   require id < cluster.nodes.size, author < cluster.nodes.size
   claim every number, report in cluster.filed_by(author) {
     cluster.log(id).has(report) == (number < cluster.nodes[id].journal.released[author])
+  }
+}
+
+proof fn index_covers_the_disk(cluster: Cluster, id: NodeId, target: Reference) {
+  require id < cluster.nodes.size
+  claim if target.author < cluster.nodes.size {
+    every number, report in cluster.nodes[id].journal.held[target.author] {
+      if report.is_named_by(target) {
+        cluster.numbers.get(target) is some(first) and first <= number
+      }
+    }
+  }
+
+  if target.author >= cluster.nodes.size { return }
+  prove knows_the_truth(cluster.nodes[id], cluster.nodes[target.author].journal)
+  prove every report in cluster.filed_by(target.author) {
+    if report.is_named_by(target) { report.reference() == target }
   }
 }
