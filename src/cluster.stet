@@ -78,6 +78,22 @@ pub fn Cluster.is_caught_up(self, id: NodeId) -> Bool {
   true
 }
 
+// Returns what every node has released. That's the shortest log, which is the start of the others.
+pub fn Cluster.common_log(self) -> [Report] {
+  require @nodes.size > 0
+  claim every id in 0..@nodes.size { result.is_prefix_of(@log(id)) }
+  claim every report: Report {
+    result.has(report) == every id in 0..@nodes.size { @log(id).has(report) }
+  }
+
+  slowest = @nodes.find_min_by(node => node.journal.log.size) else never
+  prove every id in 0..@nodes.size { @log(slowest).is_prefix_of(@log(id)) } by {
+    logs_agree(self, slowest, id)
+  }
+
+  @nodes[slowest].journal.log
+}
+
 // A correction can only be filed by a node that holds its original, whether released or not.
 pub fn Cluster.can_file(self, id: NodeId, content: Content) -> Bool {
   require id < @nodes.size

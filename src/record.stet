@@ -7,15 +7,67 @@ import ./report { NodeId, Reference, Report }
 pub data Row { made_at: Duration, author: NodeId, amended_by: NodeId? = none, text: Text }
 pub data Record { rows: List<Row>, withdrawn_count: Int }
 
-// Every device has released the shortest log, since it's proved to be the start of the others.
 pub fn Record.new(cluster: Cluster) -> Record {
-  slowest = cluster.nodes.min_by(node => node.journal.log.size) else panic("a script has a device")
-  compile(slowest.journal.log)
+  claim result.is_record_of(cluster.common_log())
+
+  compile(cluster.common_log())
+}
+
+// The rows are just those of the originals that stand, by time and then in the order of the log.
+pub spec fn Record.is_record_of(self, log: [Report]) -> Bool {
+  standing = log.filter_map(report => row_for(report, log))
+  @rows.sorted((a, b) => a.made_at < b.made_at)
+    and keeps_ties(@rows, standing, (a, b) => a.made_at < b.made_at)
+    and @withdrawn_count == log.count(report => is_withdrawn(report, log))
+}
+
+spec fn is_withdrawn(report: Report, log: [Report]) -> Bool {
+  any other in log {
+    other.content is :withdrawal(target) and report.is_named_by(target)
+  }
+}
+
+spec fn row_for(report: Report, log: [Report]) -> Row? {
+  :original(made_at, text) = report.content else return none
+  if is_withdrawn(report, log) { return none }
+  author = report.author
+  match last_amendment(Reference { author, made_at }, log) {
+    some((amended_by, new_text)) => Row { made_at, author, amended_by, text: new_text }
+    none => Row { made_at, author, text }
+  }
+}
+
+spec fn last_amendment(original: Reference, log: [Report]) -> (NodeId, Text)? {
+  last = try log.last()
+  if last.content is :amendment(target, text) and target == original { return (last.author, text) }
+  last_amendment(original, log[..log.size - 1])
 }
 
 fn compile(log: [Report]) -> Record {
+  claim result.is_record_of(log)
+
+  // No incident goes missing or counts twice, and no correction counts as one.
+  claim result.rows.size + result.withdrawn_count
+    == log.count(report => report.content is :original(_, _))
+
+  // Nothing brings back a report that was withdrawn.
+  claim every row in result.rows {
+    every report in log {
+      report.content.value != :withdrawal(Reference { author: row.author, made_at: row.made_at })
+    }
+  }
+
   var last_amendments = Map<Reference, (NodeId, Text)>(), withdrawn = Set<Reference>()
-  for report in log {
+  for index, report in log {
+    invariant every target: Reference {
+      last_amendments.get(target) == last_amendment(target, log[..index])
+    }
+
+    invariant every target: Reference {
+      withdrawn.has(target)
+        == any done in 0..index { log[done].content.value == :withdrawal(target) }
+    }
+
     match report.content {
       :original(_, _) => {}
       :amendment(target, text) => last_amendments[target] = (report.author, text)
@@ -24,7 +76,12 @@ fn compile(log: [Report]) -> Record {
   }
 
   var rows = List<Row>(), withdrawn_count = 0
-  for report in log {
+  for index, report in log {
+    invariant rows == log[..index].filter_map(done => row_for(done, log))
+    invariant withdrawn_count == log[..index].count(done => is_withdrawn(done, log))
+    invariant rows.size + withdrawn_count
+      == log[..index].count(done => done.content is :original(_, _))
+
     :original(made_at, text) = report.content else continue
     author = report.author
     reference = Reference { author, made_at }
@@ -37,6 +94,7 @@ fn compile(log: [Report]) -> Record {
     }
   }
 
+  prove rows == log.filter_map(report => row_for(report, log))
   rows.sort_by(row => row.made_at)
   Record { rows, withdrawn_count }
 }
