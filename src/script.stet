@@ -75,17 +75,48 @@ pub fn parse(text: Str) -> Script {
   Script { names, cues }
 }
 
-// Finds the first correction that doesn't name exactly one report, or doesn't play after it. The
-// cues are in the order written.
+spec fn Cue.is_named_by(self, target: Reference) -> Bool {
+  @action is :report(_) and @device == target.author and @at == target.made_at
+}
+
+// The cue isn't a correction, or else it names exactly one report, which plays before it.
+spec fn has_valid_target(cues: [Cue], index: Int) -> Bool {
+  (:amend(target, _) | :withdraw(target)) = cues[index].action else return true
+  any original in 0..cues.size {
+    cues[original].is_named_by(target)
+      and (every other, cue in cues { other == original or not cue.is_named_by(target) })
+      and (target.made_at < cues[index].at
+        or (target.made_at == cues[index].at and original < index))
+  }
+}
+
+// The cues are in the order written.
 fn find_bad_correction(cues: [Cue]) -> Size? {
+  claim if result is some(index) { index < cues.size and not has_valid_target(cues, index) }
+  claim every index in 0..(result else cues.size) { has_valid_target(cues, index) }
+
   var positions = Map<Reference, Size>(), ambiguous = Set<Reference>()
   for index, cue in cues {
+    invariant every target, position in positions {
+      position < index and cues[position].is_named_by(target)
+    }
+
+    invariant every target: Reference {
+      ambiguous.has(target) == any done in 0..index {
+        cues[done].is_named_by(target) and positions.get(target) != done
+      }
+    }
+
+    invariant every target in ambiguous { positions.has(target) }
+
     if cue.action is not :report(_) { continue }
     reference = Reference { author: cue.device, made_at: cue.at }
     if positions.has(reference) { ambiguous.add(reference) } else { positions[reference] = index }
   }
 
   for index, cue in cues {
+    invariant every done in 0..index { has_valid_target(cues, done) }
+
     (:amend(target, _) | :withdraw(target)) = cue.action else continue
     original = positions.get(target) else return index
     if ambiguous.has(target) or (cue.at, index) < (target.made_at, original) { return index }
