@@ -186,6 +186,14 @@ pub fn Cluster.send_next(edit self, id: NodeId) -> PacketId? {
       and every peer in 0..@nodes.size { not (old @nodes[id]).owes(peer) }
   }
 
+  // No peer has acknowledged more reports than this node has filed, so a message can start there.
+  prove every peer in 0..@nodes.size {
+    @nodes[id].latest[peer].counts[id] <= @filed_by(id).size
+  } by {
+    prove knows_the_truth(@nodes[id], @nodes[peer].journal)
+    prove knows_the_truth(@nodes[peer], @nodes[id].journal)
+  }
+
   next = @nodes[id].next_message()
   message = try next
   @next_packet = one_more(@next_packet)
