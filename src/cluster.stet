@@ -71,6 +71,7 @@ pub fn Cluster.is_caught_up(self, id: NodeId) -> Bool {
 
   released = @nodes[id].journal.released
   for author, node in @nodes {
+    // A log has just those of an author's reports that are counted as released.
     proof released_counts_what_is_in_the_log(self, id, author)
     if released[author] < node.journal.held[author].size { return false }
   }
@@ -187,12 +188,7 @@ pub fn Cluster.send_next(edit self, id: NodeId) -> PacketId? {
   }
 
   // No peer has acknowledged more reports than this node has filed, so a message can start there.
-  prove every peer in 0..@nodes.size {
-    @nodes[id].latest[peer].counts[id] <= @filed_by(id).size
-  } by {
-    prove knows_the_truth(@nodes[id], @nodes[peer].journal)
-    prove knows_the_truth(@nodes[peer], @nodes[id].journal)
-  }
+  prove every peer in 0..@nodes.size { @nodes[id].latest[peer].counts[id] <= @filed_by(id).size }
 
   next = @nodes[id].next_message()
   message = try next

@@ -115,8 +115,6 @@ fn find_bad_correction(cues: [Cue]) -> Size? {
   }
 
   for index, cue in cues {
-    invariant every done in 0..index { has_valid_target(cues, done) }
-
     (:amend(target, _) | :withdraw(target)) = cue.action else continue
     original = positions.get(target) else return index
     if ambiguous.has(target) or (cue.at, index) < (target.made_at, original) { return index }

@@ -174,7 +174,4 @@ proof fn index_covers_the_disk(cluster: Cluster, id: NodeId, target: Reference) 
 
   if target.author >= cluster.nodes.size { return }
   prove knows_the_truth(cluster.nodes[id], cluster.nodes[target.author].journal)
-  prove every report in cluster.filed_by(target.author) {
-    if report.is_named_by(target) { report.reference() == target }
-  }
 }
