@@ -621,3 +621,25 @@ test "a correction that doesn't name exactly one earlier report is refused" with
       == refusal("line {line_number}: expected the author and time of exactly one earlier report")
   })
 }
+
+test "a match without corrections runs just as it did before there were any" with scenarios {
+  with_tool(() => {
+    expect run_command("derby --seed 7 --loss 60 --crash 10 --show summary") == CommandResult {
+      stdout: """
+        The run ended at 68:15.291.
+        Messages: 2960 sent, 1882 lost, 52 repeated. Crashes: 13.
+
+        #  stamp  author      released by  report
+        1      1  assistant1  4 of 4       Offside, United 9
+        2      1  referee     4 of 4       Foul by Rovers 5
+        3     58  fourth      4 of 4       Substitution, Rovers 14 for 7
+        4     81  referee     4 of 4       Yellow card, United 4
+        5    882  assistant2  4 of 4       Handball, Rovers 3
+        6    883  referee     4 of 4       Penalty to United
+
+        Every device released the same 6 reports.
+
+        """,
+    }
+  })
+}
