@@ -42,6 +42,49 @@ A script may name from 1 to 100 devices, and one with more is refused. A name ca
 so a remark after the names is refused too: a comment needs a line of its own. A `#` later in a name,
 as in `ar#2`, or anywhere in a report's text is an ordinary character.
 
+## Corrections
+Any official may amend or withdraw anyone's report, including their own:
+
+    12:00  referee  report    Goal, Rovers 9
+    13:10  video    amend     referee 12:00 Goal, Rovers 10
+    55:00  referee  report    Penalty to United
+    56:30  referee  withdraw  referee 55:00
+
+The name and time after the verb must match exactly one `report` line in the whole script, which must
+play before the correction. Times compare by value, so `0:01` is `00:01.000`. A correction can't itself
+be corrected. The first line that breaks these rules is refused, unless the script has another bad line.
+
+A correction is a new report, which is stamped, released and counted like any other, and the original
+stays in the log. It's shown as `amends referee 12:00.000: Goal, Rovers 10` or
+`withdraws referee 55:00.000`. An ordinary report with such words corrects nothing.
+
+A device files a correction only when it's on and holds the original, released or not. Until then its
+official keeps it, through any crash, and the timeline says so once. It's filed as soon as possible,
+just after the device has released and sent what it would anyway. Kept reports and corrections are
+filed in the order made, skipping those that must still wait, so a kept correction delays nothing else.
+One that's never filed is listed as `not filed`, and counts for blame and the exit code.
+
+## The record
+`--record` prints the match record after the summary, with any `--show`.
+
+    tmp/main matches/review.txt --record
+
+That ends with:
+
+    Final record: 3 standing, 1 withdrawn.
+    time       author   amended by  report
+    12:00.000  referee  video       Goal, Rovers 10
+    70:00.000  fourth   -           Substitution, United 14 for 4
+    72:00.000  referee  -           Yellow card, United 14
+
+- It uses only what every device has released, and says `Provisional` if the run is unfinished.
+- Each original that isn't withdrawn has a row. With no rows, there's no table.
+- `time` is when the official made the original, even if it was filed later. Rows go by that time, and
+  ties by their order in the log.
+- The amendment that's last in the log gives the text and `amended by`.
+- A withdrawal is final. Later corrections are still released but change nothing, and the report counts
+  as withdrawn once.
+
 ## The rules that a device follows
 They're in src/node.stet and src/journal.stet.
 
@@ -69,6 +112,17 @@ crashes.
 - A device releases a report only when every other device has acknowledged it with a higher stamp,
   and by then the report is on every device's disk.
 - A new report has a higher stamp than every report that its device already holds.
+- A correction comes after an original with the author and time that it names.
+- A device may file a correction just when that original is on its disk. That a run only asks it to
+  then is checked at each filing.
+
+**The record** (src/record.stet and src/cluster.stet)
+- It's made from just the reports that every device has released.
+- It has one row for each original among them, unless its withdrawal is among them too, and no other
+  rows. The originals that have no row are counted as withdrawn, once each.
+- A row has the original's author and time. The last amendment among those reports, if there is one,
+  gives its text and who amended it.
+- Rows are in order of time, and then of the log.
 
 **Faults** (src/cluster.stet and src/recovery.stet)
 - A crash keeps a device's disk, and wipes out its acknowledgments and its unsent messages.
@@ -88,15 +142,18 @@ crashes.
 
 **Where the proofs stop.** They take the simulated disk as it is: a write is all or nothing, and is
 never lost. Messages aren't corrupted or forged, and memory doesn't run out. They cover what each
-step does, and not when the simulation takes it. They end at the list of devices to blame, and the
-answer to whether a run is complete, so they don't cover the words printed or the exit code. Outside
-the devices' rules, they don't rule out a panic.
+step does, and not when the simulation takes it. They end at the list of devices to blame, the
+record's rows and counts, and the answer to whether a run is complete, so they don't cover the words
+printed or the exit code. Outside the devices' rules, they don't rule out a panic.
 
 **Scripts** (src/script.stet and src/simulation.stet). An accepted script has from 1 to 100 devices,
 none of whose names begins with `#`, and its cues are in order of time. Reading a `devices` line gives
 exactly the words that follow the keyword, and a run has one device for each name. Finding that line
 and its keyword, which scripts are accepted, and the reason given for a refusal are only tested. That
 the devices are numbered in order of name is checked each time that a script is read.
+
+The search for a bad correction finds just the first that doesn't name exactly one earlier report. That
+the script is then refused, with that line's number, is only tested.
 
 ## What's only tested
 - That a run releases every report in the end, once all devices are running and messages get through.
@@ -106,8 +163,12 @@ the devices are numbered in order of name is checked each time that a script is 
 - When a wait is announced, the reasons given for it, and that an unfinished run always blames someone.
 - That a device counts as recovering for 2 seconds after each restart, so that a perfect network isn't
   blamed for a crash.
+- That a report carries the time of its line in the script.
+- That kept reports and corrections are each filed once, as soon as they can be and in the order made.
+- That a match without corrections runs as it did before there were any.
 - When a run ends.
 - That each option has its own effect, at about the rate that was asked for.
-- Reading a script, the exit code, and what's printed. The summary's reports, and its counts of
-  messages and crashes, are compared with the timeline.
-- Large runs: 100,000 reports, 100 devices, and a day of silence (test/long_match.sh).
+- Reading a script, the exit code, and what's printed. The record, the summary's reports, and its
+  counts of messages and crashes are compared with the timeline.
+- Large runs: 100,000 reports, 100,000 lines of which half are corrections, 100 devices, and a day of
+  silence (test/long_match.sh).

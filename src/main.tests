@@ -4,6 +4,7 @@ import ./match_time
 
 const derby: [u8] = embed "../matches/derby.txt"
 const abandoned: [u8] = embed "../matches/abandoned.txt"
+const review: [u8] = embed "../matches/review.txt"
 
 // With these options every message arrives once, after 1ms.
 const calm = "--loss 0 --repeat 0 --crash 0 --delay 1ms"
@@ -12,6 +13,7 @@ fn with_tool(scene: fn()) {
   scenarios.run(main, autostart: false, () => {
     scenarios.write_file("derby", derby)
     scenarios.write_file("abandoned", abandoned)
+    scenarios.write_file("review", review)
     scene()
   })
 }
@@ -212,6 +214,15 @@ test "the sample matches end as the README says" (seed: u8) with scenarios {
     expect finished.exit_code == 0 and finished.stdout.ends_with("the same 6 reports.\n")
     stuck = run_command("abandoned --seed {seed} --overtime 1m")
     expect stuck.exit_code == 1 and stuck.stdout.ends_with("Held up by video (down).\n")
+    reviewed = run_command("review --seed {seed} --record")
+    expect reviewed.exit_code == 0 and reviewed.stdout.ends_with("""
+      Final record: 3 standing, 1 withdrawn.
+      time       author   amended by  report
+      12:00.000  referee  video       Goal, Rovers 10
+      70:00.000  fourth   -           Substitution, United 14 for 4
+      72:00.000  referee  -           Yellow card, United 14
+
+      """)
   })
 }
 
