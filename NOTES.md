@@ -1,11 +1,10 @@
 # Notes
 
 ## Open questions about the spec
-- The record's counts are to be "written as in the summary", which has both `the same 1,500 reports`
-  and `1500 sent`. Which is meant? For now they follow its total of reports: `1,500 standing`.
-- A correction is made while its device is down, and the device restarts without the original. Should
-  it then say that it `doesn't hold that report yet`? For now it doesn't: a kept correction gets one
-  line in the timeline, when it's made.
+- What should happen when an `amend` or `withdraw` line names a report that's a double tap? The
+  correction has to be released, and rule 9 puts its original ahead of it in every log. So for now that
+  report isn't ignored: it's filed as usual, and the correction applies to it alone. The other way is to
+  ignore it and correct the first tap, but then withdrawing the extra goal would remove the real one.
 
 ## Rules that must always hold
 1. Every device releases the same reports in the same order. One log may lag, but never differs.
@@ -14,7 +13,8 @@
 4. A report is released only after every other device has acknowledged it with a higher stamp. If a
    device goes silent, the log waits for it, however long that takes.
 5. A log holds only reports that an official filed, exactly as they were filed.
-6. Once every device is running and messages get through, every filed report is released everywhere.
+6. Once every device is running and messages get through, every correction, and every report that
+   wasn't ignored, is released everywhere.
 7. When a log is waiting, the run says who is holding it up.
 8. A script that is accepted runs with exactly the devices that it names: at most 100, and none
    whose name begins with `#`.
@@ -24,6 +24,10 @@
     amendment, unless every device has released its withdrawal. It has nothing else.
 11. Corrections and the record change nothing for a run that uses neither: the same script, options
     and seed give the same output and exit code.
+12. A report is only ever ignored as a double tap of one that its own official made, and that one
+    isn't ignored.
+13. Without `--double-tap`, the same script, options and seed give the same output and exit code as
+    before there was such an option.
 
 ## Other rules that a user would notice
 - An author acknowledges its own report by a later message, such as the one that carries it.
@@ -59,3 +63,8 @@
 - A device that's on and connected isn't blamed for keeping a correction. Whoever holds up the
   original is.
 - `not filed` rows go by device name, and then in the order made.
+- The record's counts and the count of double taps have commas, as in `1,500 standing`.
+- A kept correction gets one line in the timeline, when it's made, even if its device was down then
+  and restarts without the original.
+- Texts are compared for a double tap as the script is read: a tab is a space, and spaces at either end
+  don't count. Case, and the number of spaces between words, do.
