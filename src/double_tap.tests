@@ -44,3 +44,15 @@ test "nothing but a report is a double tap" {
   action = each("amend ann 0:01 Goal", "withdraw ann 0:01", "crash", "restart")
   expect ignored_among("0:01 ann report Goal; 0:02 ann {action}; 0:02 ann {action}") == []
 }
+
+test "a report that a correction names isn't ignored, and starts a new window" {
+  correction = each("withdraw ann 0:02", "amend ann 00:02.000 Foul")
+  taps = "0:01 ann report Goal; 0:02 ann report Goal; 0:04 ann report Goal"
+  expect ignored_among(taps) == [1]
+  expect ignored_among("{taps}; 9:00 {each("ann", "bob")} {correction}") == [2]
+}
+
+test "a correction spares only the report that it names" {
+  taps = "0:01 ann report Goal; 0:01 bob report Goal; 0:02 ann report Goal; 0:02 bob report Goal"
+  expect ignored_among("{taps}; 0:03 ann withdraw bob 0:02") == [2]
+}
