@@ -22,6 +22,7 @@ data Options {
   crash: Percent = 1.0,    // the chance that a device crashes as it takes in a message
   downtime: Span = 5s,     // the longest that such a crash lasts
   overtime: Span = 10m,    // how long to keep watching after the script ends
+  double_tap: Span?,       // ignore a report that its official repeats within this time
   show: Detail = :events,  // how much to print
   record: Bool,            // print the match record after the summary
 }
@@ -31,6 +32,7 @@ Options is cli.Cli {
   loss as "--loss PERCENT",
   repeat as "--repeat PERCENT",
   crash as "--crash PERCENT",
+  double_tap as "--double-tap TIME",
   show as "--show"
 }
 
@@ -44,7 +46,8 @@ type NotUtf8 {}
 fn play(match_script: Script, options: Options) -> u8 {
   Options { loss, repeat, delay, crash, downtime, .. } = options
   conditions = Conditions { loss, repeat, delay, crash, downtime }
-  var run = Simulation(match_script, Faults(conditions, options.seed), options.overtime)
+  faults = Faults(conditions, options.seed)
+  var run = Simulation(match_script, faults, options.overtime, options.double_tap)
   var tally = Tally()
   while run.step() is some(entries) {
     for entry in entries {

@@ -1,6 +1,7 @@
 // Plays a script on a cluster, in simulated time. This decides only when things happen. What a node
 // does about them is in node.stet, and nothing here can reach a node except through the Cluster.
 import ./cluster { Cluster, PacketId }
+import ./double_tap
 import ./faults { Faults }
 import ./holdup { Holdup, Status }
 import ./node { Message }
@@ -46,6 +47,7 @@ pub type Happening =
   | filed(Report)
   | noted(Content)
   | lacks_original(Content)
+  | ignored(Text)
   | released(position: Size, Report)
   | waiting(Holdup)
   | crashed
@@ -58,7 +60,12 @@ pub type Happening =
 
 pub data Entry { at: Duration, device: NodeId, happening: Happening }
 
-type Event = cue(Cue) | arrival(PacketId) | timer(NodeId) | reboot(NodeId)
+type Event =
+  | cue(Cue)
+  | double_tap(NodeId, Text)
+  | arrival(PacketId)
+  | timer(NodeId)
+  | reboot(NodeId)
 
 // Events at the same time happen in the order that they were scheduled.
 data Scheduled { at: Duration, serial: Int, event: Event }
@@ -69,6 +76,7 @@ pub type Simulation {
   pub readonly cluster: Cluster,
   pub readonly devices: List<Device>,
   pub readonly now: Duration = 0s,
+  pub readonly double_tap_window: Duration?,
   deadline: Duration,
   faults: Faults,
   agenda: Heap<Scheduled> = Heap(),
@@ -85,17 +93,32 @@ pub type Simulation {
   }
 
 // A node would wait forever for a silent peer, so the run is cut off `overtime` after its last cue.
-pub fn Simulation.new(script: Script, take faults: Faults, overtime: Duration) -> Simulation {
+pub fn Simulation.new(
+  script: Script,
+  take faults: Faults,
+  overtime: Duration,
+  double_tap_window: Duration? = none,
+) -> Simulation {
   claim result.devices.size == script.names.size
 
   var simulation = Simulation {
     cluster: Cluster(script.names.size),
     devices: List.filled(script.names.size, Device {}),
+    double_tap_window,
     deadline: (script.cues.last()?.at else 0s) + overtime,
     faults,
   }
 
-  for cue in script.cues { simulation.schedule(cue.at, :cue(cue)) }
+  ignored = double_tap_window.map(window => double_tap.find(script.cues, window)) else Set()
+  for index, cue in script.cues {
+    event: Event = match cue.action {
+      :report(text) if ignored.has(index) => :double_tap(cue.device, text)
+      else => :cue(cue)
+    }
+
+    simulation.schedule(cue.at, event)
+  }
+
   simulation
 }
 
@@ -114,6 +137,7 @@ pub fn Simulation.step(edit self) -> List<Entry>? {
   @now = next.at
   match next.event {
     :cue(cue) => @play(cue)
+    :double_tap(id, text) => @record(id, :ignored(text))
     :arrival(packet) => @arrive(packet)
     :timer(id) => @ring_timer(id)
     :reboot(id) => @restart(id)

@@ -6,12 +6,19 @@ import ./simulation { Happening, Simulation }
 import ./timeline
 
 // Counts the faults in a run, so that a reader can see what the rules were up against.
-pub type Tally { sent: Int = 0, lost: Int = 0, repeated: Int = 0, crashes: Int = 0 }
+pub type Tally {
+  sent: Int = 0,
+  lost: Int = 0,
+  repeated: Int = 0,
+  crashes: Int = 0,
+  double_taps: Int = 0,
+}
 
 pub fn Tally.new() -> Tally { Tally {} }
 
 pub fn Tally.add(edit self, happening: Happening) {
   if happening is :crashed { @crashes += 1 }
+  if happening is :ignored(_) { @double_taps += 1 }
   if happening is :sent(_, copies) {
     @sent += 1
     if copies == 0 { @lost += 1 }
@@ -39,7 +46,12 @@ fn is_behind(run: Simulation, id: NodeId) -> Bool {
 pub fn describe(run: Simulation, tally: Tally, names: [Text]) -> Text {
   var text = "The run ended at {match_time.format(run.now)}.\n"
   text.add("Messages: {tally.sent} sent, {tally.lost} lost, {tally.repeated} repeated. ")
-  text.add("Crashes: {tally.crashes}.\n\n")
+  text.add("Crashes: {tally.crashes}.\n")
+  if run.double_tap_window is not none {
+    text.add("Double taps ignored: {tally.double_taps.with_commas()}.\n")
+  }
+
+  text.add("\n")
   rows = report_rows(run, names)
   if not rows.is_empty() {
     heading: List<Text> = ["#", "stamp", "author", "released by", "report"]

@@ -32,6 +32,7 @@ fn describe(happening: Happening, names: [Text]) -> Text {
       text = describe_content(content, names)
       "doesn't hold that report yet, so its official will file later: {text}"
     }
+    :ignored(text) => "ignores a double tap: {text}"
     :released(position, report) => "releases {label(report, names)} as #{position}"
     :waiting(holdup) => describe_holdup(holdup, names)
     :crashed => "crashes"
