@@ -1,5 +1,6 @@
 import ./faults { Conditions }
 import ./helpers { text_of }
+import ./match_time
 import ./report { Reference }
 
 const calm = Conditions { loss: 0.0, repeat: 0.0, delay: 1ms, crash: 0.0, downtime: 1ms }
@@ -7,8 +8,13 @@ const stormy = Conditions { loss: 40.0, repeat: 30.0, delay: 2s, crash: 5.0, dow
 
 data Run { simulation: Simulation, entries: List<Entry> }
 
-fn Run.new(text: Str, conditions: Conditions = calm, seed: u64 = 1) -> Run {
-  var simulation = Simulation(script.parse(text), Faults(conditions, seed), 10m)
+fn Run.new(
+  text: Str,
+  conditions: Conditions = calm,
+  seed: u64 = 1,
+  window: Duration? = none,
+) -> Run {
+  var simulation = Simulation(script.parse(text), Faults(conditions, seed), 10m, window)
   var entries = List<Entry>()
   while simulation.step() is some(more) { entries.append(more) }
   Run { simulation, entries }
@@ -123,12 +129,14 @@ fn Line.correction_among(self, lines: [Line]) -> Correction? {
 
 fn time_of(tenths: Int) -> Text { "0:{(tenths / 10).zero_pad(2)}.{tenths % 10}" }
 
-// Writes a script in which every device is back by 00:30.
-fn script_of(lines: [Line]) -> Text {
+// Writes a script in which every device is back by 00:30. Its reports all differ, unless it's given
+// only a few texts to use.
+fn script_of(lines: [Line], text_count: Int? = none) -> Text {
   var text = "devices ann bob cy di\n"
   for index, line in lines {
     start = "{time_of(line.tenths)} {line.official.name}"
-    if line.has_report() { text.add("{start} report number {index}\n") }
+    number = index % (text_count else lines.size)
+    if line.has_report() { text.add("{start} report number {number}\n") }
     if line.verb != :report { text.add("{start} {line.verb.name}\n") }
 
     Correction { tenths_later, official, withdraws } = line.correction_among(lines) else continue
@@ -596,4 +604,60 @@ test "a restart files an official's correction of their own kept report in its t
   // The withdrawal still waits, and has had its line in the timeline.
   expect run.simulation.devices[0].notebook.in_order_made() is [:withdrawal(_)]
   expect run.entries.all(entry => entry.happening is not :lacks_original(_))
+}
+
+// Goes through a script's words as a person would. Returns the timeline's entries for its double
+// taps, and the script without them. A line is [time, official, verb, ..], and times sort as text.
+fn strike_out_double_taps(text: Str, window: Duration) -> (List<Entry>, Text) {
+  lines = text.lines()[1..].map(line => line.words().list()).sorted_by(words => words[0])
+  var ignored = List<Entry>(), kept = List<List<Str>>()
+  for words in lines {
+    at = match_time.parse(words[0]) else panic("a line begins with a time")
+    last = kept.last_where(other => other[1] == words[1] and other[2] == "report")
+    is_corrected = lines.any(other => {
+      other[2] is "amend" | "withdraw" and other[3] == words[1] and other[4] == words[0]
+    })
+
+    if last is some(first)
+        and first[2..] == words[2..]
+        and match_time.parse(first[0]) is some(first_at)
+        and at <= first_at + window
+        and not is_corrected {
+      official = Official.from_name(words[1]) else panic("a line names an official")
+      ignored.push(Entry { at, device: Int(official), happening: :ignored(words[3..].join(" ")) })
+    } else {
+      kept.push(words)
+    }
+  }
+
+  (ignored, "{text.lines()[0]}\n{kept.map(words => words.join(" ")).join("\n")}")
+}
+
+type TextCount = Int where 1 <= it <= 3
+
+test "in any match, a double tap leaves only its line in the timeline, and all else is released" (
+  lines: List<Line>,
+  text_count: TextCount,
+  window_tenths: u8,
+  seed: u64,
+  is_stormy: Bool,
+) {
+  conditions = if is_stormy { stormy } else { calm }
+  window = (1 + Int(window_tenths)) * 100ms
+  text = script_of(lines, text_count)
+  (ignored, struck_out) = strike_out_double_taps(text, window)
+
+  run = Run(text, conditions, seed, window)
+  expect run.entries.filter(entry => entry.happening is :ignored(_)) == ignored
+
+  without = Run(struck_out, conditions, seed)
+  expect run.entries.filter(entry => entry.happening is not :ignored(_)) == without.entries
+  expect run.simulation.now == without.simulation.now
+
+  made_count = text.count(" report ") + text.count(" amend ") + text.count(" withdraw ")
+  for id in 0..4 {
+    log = run.released_by(id)
+    expect log.size == made_count - ignored.size
+    for position, report in log { expect has_original(log[..position], report.content) }
+  }
 }
