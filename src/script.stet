@@ -75,7 +75,7 @@ pub fn parse(text: Str) -> Script {
   Script { names, cues }
 }
 
-spec fn Cue.is_named_by(self, target: Reference) -> Bool {
+pub spec fn Cue.is_named_by(self, target: Reference) -> Bool {
   @action is :report(_) and @device == target.author and @at == target.made_at
 }
 
