@@ -64,6 +64,18 @@ printf '0:00 d0 disconnect\n60:00 d0 reconnect\n' >> match
 expect_agreement 6 100000
 expect_record
 
+echo "100,000 reports, half of them double taps, of which 10,000 are withdrawn and so not ignored"
+reports 6 50000 | awk '{ print } $3 == "report" {
+  sub("0$", "9", $1)
+  print
+  if ($5 % 5 == 0) print $1, "d0 withdraw", $2, $1
+}' > match
+"$PROGRAM" match --double-tap 1s --record > out
+expect_agreement 6 70000
+[ "$(grep -c '  ignores a double tap: ' out)" -eq 40000 ]
+grep -qx 'Double taps ignored: 40,000.' out
+grep -qx 'Final record: 50,000 standing, 10,000 withdrawn.' out
+
 echo "30 devices on a bad network"
 reports 30 300 | "$PROGRAM" - --loss 50 --repeat 30 --delay 2s > out
 expect_agreement 30 300
