@@ -24,8 +24,8 @@ The last one never finishes, because a device doesn't come back. It ends like th
 
 `7/assistant` is a report's stamp and author. Time is simulated, and the same seed gives the same run.
 A run ends when nothing is left to do, or `--overtime` after the script's last event. It exits with 0
-if every report was released everywhere, 1 if any is still waiting, and 2 for a bad script or option.
-It exits with 101 if its output can't be written. `--help` lists the options.
+if every report that wasn't ignored was released everywhere, 1 if any is still waiting, and 2 for a bad
+script or option. It exits with 101 if its output can't be written. `--help` lists the options.
 
 ## Scripts
 A script names the devices, and then says what happens to them. Pass `-` to read it from standard input.
@@ -85,6 +85,27 @@ That ends with:
 - A withdrawal is final. Later corrections are still released but change nothing, and the report counts
   as withdrawn once.
 
+## Double taps
+An official who presses the button twice files the same report twice. `--double-tap TIME` ignores the
+second one. TIME is written like that of `--overtime`, as in `500ms` or `2s`, and is at least 1ms.
+
+A `report` line is a double tap if the same official's last report that wasn't ignored has exactly the
+same text, and was made at most TIME earlier. That goes by the script's times, with ties in the order
+written, whether or not the device is down or disconnected, and whatever other lines come in between.
+
+A double tap isn't filed or kept, uses no stamp and sends nothing. It's in no log, table or record, and
+counts for neither blame nor the exit code. It's still an event of the script, for when the run ends.
+The timeline shows it like this:
+
+    12:00.400  referee  ignores a double tap: Goal, Rovers 9
+
+With the option, the summary has a line such as `Double taps ignored: 1.` below `Messages:`, even for 0.
+
+- An `amend` or `withdraw` line is never a double tap, and the option changes no script's refusal.
+- A report that any correction names is never ignored, since the correction has to follow it in the log.
+  It's filed as usual, and later taps are compared with it. So withdrawing the second tap leaves the
+  first one standing, and amending it leaves both in the record.
+
 ## The rules that a device follows
 They're in src/node.stet and src/journal.stet.
 
@@ -124,6 +145,15 @@ crashes.
   gives its text and who amended it.
 - Rows are in order of time, and then of the log.
 
+**Double taps** (src/double_tap.stet)
+- The search for double taps picks a line just when its official's last report that wasn't picked has
+  the same text and is at most TIME earlier, and no correction names the line.
+- It picks only `report` lines, and each one repeats an earlier report by the same official that it
+  doesn't pick.
+- It never picks a report that a correction names.
+
+That a run ignores just the lines that were picked is only tested.
+
 **Faults** (src/cluster.stet and src/recovery.stet)
 - A crash keeps a device's disk, and wipes out its acknowledgments and its unsent messages.
 - No faults can leave the devices stuck. From any state, there's an order of resends, deliveries and
@@ -156,7 +186,8 @@ The search for a bad correction finds just the first that doesn't name exactly o
 the script is then refused, with that line's number, is only tested.
 
 ## What's only tested
-- That a run releases every report in the end, once all devices are running and messages get through.
+- That a run releases every correction, and every report that wasn't ignored, once all devices are
+  running and messages get through.
 - That the simulation does what its timeline says. Generated matches check that each copy of a
   message arrives once and in time, that a silent device gets nothing in or out, that stamps follow
   Lamport's rules, and that a release follows acknowledgments received since the last crash.
@@ -166,9 +197,12 @@ the script is then refused, with that line's number, is only tested.
 - That a report carries the time of its line in the script.
 - That kept reports and corrections are each filed once, as soon as they can be and in the order made.
 - That a match without corrections runs as it did before there were any.
+- That a double tap leaves only its line in the timeline and its count in the summary. Generated matches
+  are compared with runs of the same scripts with the double taps struck out.
+- That a run without `--double-tap` is as it was before there was such an option.
 - When a run ends.
 - That each option has its own effect, at about the rate that was asked for.
 - Reading a script, the exit code, and what's printed. The record, the summary's reports, and its
   counts of messages and crashes are compared with the timeline.
-- Large runs: 100,000 reports, 100,000 lines of which half are corrections, 100 devices, and a day of
-  silence (test/long_match.sh).
+- Large runs: 100,000 reports, 100,000 lines of which half are corrections, 100,000 reports of which
+  half are double taps, 100 devices, and a day of silence (test/long_match.sh).

@@ -1,7 +1,8 @@
 // officials [OPTIONS] SCRIPT
 //
 // Plays a match on a simulated cluster of officials' devices, and shows what they release. Exits
-// with 0 if every report was released everywhere, 1 if any is still waiting, and 2 for bad input.
+// with 0 if every report that wasn't ignored was released everywhere, 1 if any is still waiting,
+// and 2 for bad input.
 import cli
 import io
 import system

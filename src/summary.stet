@@ -26,7 +26,7 @@ pub fn Tally.add(edit self, happening: Happening) {
   }
 }
 
-// Returns true if every device has released every report that any official made.
+// Returns true if every device has released every report that was made and wasn't ignored.
 pub fn is_complete(run: Simulation) -> Bool {
   claim result == every id, device in run.devices {
     device.notebook.notes.size == 0 and run.cluster.has_released_everything(id)
