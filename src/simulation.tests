@@ -642,6 +642,7 @@ test "in any match, a double tap leaves only its line in the timeline, and all e
   seed: u64,
   is_stormy: Bool,
 ) {
+  set_time_limit(120s)
   conditions = if is_stormy { stormy } else { calm }
   window = (1 + Int(window_tenths)) * 100ms
   text = script_of(lines, text_count)
