@@ -123,11 +123,12 @@ They're in src/node.stet and src/journal.stet.
 
 ## What's proved
 These hold for any number of devices, after any sequence of filings, losses, delays, repeats and
-crashes.
+crashes. A device is *silent* if it's down or disconnected.
 
 **The logs** (src/guarantees.stet, and the claims in cluster.stet, node.stet and simulation.stet)
 - Any two logs are the same, or one is the start of the other.
-- A log is in order of stamp and then of device number, and has no report twice.
+- A log is in order of stamp and then of author, and has no report twice. That authors go in order of
+  name is checked each time that a script is read.
 - A log only ever grows at its end, at every step of a run, even across a crash.
 - A log holds only reports that were filed, unchanged, and never passes over an earlier one.
 - A device releases a report only when every other device has acknowledged it with a higher stamp,
@@ -146,13 +147,12 @@ crashes.
 - Rows are in order of time, and then of the log.
 
 **Double taps** (src/double_tap.stet)
-- The search for double taps picks a line just when its official's last report that wasn't picked has
-  the same text and is at most TIME earlier, and no correction names the line.
-- It picks only `report` lines, and each one repeats an earlier report by the same official that it
-  doesn't pick.
-- It never picks a report that a correction names.
+- A `report` line is marked to be ignored just when it's a double tap, as described above, and no
+  correction names it. No other kind of line is marked.
+- Each marked report repeats an earlier one by the same official, which isn't marked. That one can still
+  be amended or withdrawn, so its words may not reach the record.
 
-That a run ignores just the lines that were picked is only tested.
+That a run ignores just the marked lines is only tested.
 
 **Faults** (src/cluster.stet and src/recovery.stet)
 - A crash keeps a device's disk, and wipes out its acknowledgments and its unsent messages.
@@ -162,28 +162,29 @@ That a run ignores just the lines that were picked is only tested.
 - No message or fault makes a device's rules panic, unless a stamp or a count of messages passes 2^63.
 
 **Blame** (src/holdup.stet and src/summary.stet)
-- If a device is on and can't release its next report, asking who's to blame always names someone. A
-  silent peer that owes it an answer is always named. A running device is named only if it owes an
-  answer, and no device that's silent or recovering from a crash explains that.
+- If a device is on and can't release its next report, someone is always to blame. A silent peer that
+  owes it an answer always is.
+- A running device is blamed only if it owes an answer, and no device that's silent or recovering from a
+  crash at that moment explains why. So it may be blamed for the silence of one that has just reconnected.
 - A run ends by blaming just those that hold up the log of a device that's on, and the silent devices
   that have something left to file or release.
 - A run counts as complete just when every log has every filed report, and no official has one left
   to file.
+
+**Scripts** (src/script.stet and src/simulation.stet)
+- An accepted script has from 1 to 100 devices, none of whose names begins with `#`, and its events are
+  put in order of time.
+- The names are exactly the words in the rest of the `devices` line, and a run has one device for each.
+- The search for a bad correction finds just the first that doesn't name exactly one earlier report.
+
+The rest of reading a script is only tested: finding the `devices` line and where its names begin,
+keeping ties in the order written, which scripts are refused, and the line and reason given.
 
 **Where the proofs stop.** They take the simulated disk as it is: a write is all or nothing, and is
 never lost. Messages aren't corrupted or forged, and memory doesn't run out. They cover what each
 step does, and not when the simulation takes it. They end at the list of devices to blame, the
 record's rows and counts, and the answer to whether a run is complete, so they don't cover the words
 printed or the exit code. Outside the devices' rules, they don't rule out a panic.
-
-**Scripts** (src/script.stet and src/simulation.stet). An accepted script has from 1 to 100 devices,
-none of whose names begins with `#`, and its cues are in order of time. Reading a `devices` line gives
-exactly the words that follow the keyword, and a run has one device for each name. Finding that line
-and its keyword, which scripts are accepted, and the reason given for a refusal are only tested. That
-the devices are numbered in order of name is checked each time that a script is read.
-
-The search for a bad correction finds just the first that doesn't name exactly one earlier report. That
-the script is then refused, with that line's number, is only tested.
 
 ## What's only tested
 - That a run releases every correction, and every report that wasn't ignored, once all devices are
