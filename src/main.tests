@@ -949,3 +949,67 @@ test "the count of double taps has commas" with scenarios {
     expect run.stdout.lines().get(2) == "Double taps ignored: 1,500."
   })
 }
+
+test "the amendment that was made last stands, even if it's earlier in the log" with scenarios {
+  input = """
+    devices a b
+    0:00 a report Goal
+    0:30 b crash
+    1:00 a amend a 0:00 Goal, Rovers 9
+    3:00 b amend a 0:00 Goal, Rovers 10
+    4:00 b restart
+    """
+
+  with_tool(() => {
+    expect run_command("- {calm} --show summary --record", input: input) == CommandResult {
+      stdout: """
+        The run ended at 04:00.500.
+        Messages: 366 sent, 0 lost, 0 repeated. Crashes: 1.
+
+        #  stamp  author  released by  report
+        1      1  a       2 of 2       Goal
+        2      5  b       2 of 2       amends a 00:00.000: Goal, Rovers 10
+        3      6  a       2 of 2       amends a 00:00.000: Goal, Rovers 9
+
+        Every device released the same 3 reports.
+
+        Final record: 1 standing, 0 withdrawn.
+        time       author  amended by  report
+        00:00.000  a       b           Goal, Rovers 10
+
+        """,
+    }
+  })
+}
+
+test "of two amendments made at the same time, the last in the log stands" with scenarios {
+  input = """
+    devices a b
+    0:00 a report Goal
+    0:59 b crash
+    1:00 a amend a 0:00 Goal, Rovers 9
+    1:00 b amend a 0:00 Goal, Rovers 10
+    1:01 b restart
+    """
+
+  with_tool(() => {
+    expect run_command("- {calm} --show summary --record", input: input) == CommandResult {
+      stdout: """
+        The run ended at 01:01.500.
+        Messages: 8 sent, 0 lost, 0 repeated. Crashes: 1.
+
+        #  stamp  author  released by  report
+        1      1  a       2 of 2       Goal
+        2      5  b       2 of 2       amends a 00:00.000: Goal, Rovers 10
+        3      6  a       2 of 2       amends a 00:00.000: Goal, Rovers 9
+
+        Every device released the same 3 reports.
+
+        Final record: 1 standing, 0 withdrawn.
+        time       author  amended by  report
+        00:00.000  a       a           Goal, Rovers 9
+
+        """,
+    }
+  })
+}
