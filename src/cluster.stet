@@ -100,7 +100,7 @@ pub fn Cluster.can_file(self, id: NodeId, content: Content) -> Bool {
   require id < @nodes.size
   claim result == match content {
     :original(_, _) => true
-    :amendment(target, _) | :withdrawal(target) => target.author < @nodes.size
+    :amendment(_, target, _) | :withdrawal(target) => target.author < @nodes.size
       and any report in @nodes[id].journal.held[target.author] { report.is_named_by(target) }
   }
 

@@ -29,7 +29,7 @@ fn Trial.release(edit self, id: NodeId) -> Bool {
 fn Trial.file_at_random(edit self, id: NodeId, edit rng: random.Rng) {
   target = Reference { author: rng.below(@cluster.nodes.size), made_at: rng.below(3) * 1s }
   content: Content = match rng.below(4) {
-    0 => :amendment(target, "amendment {@filed.size}")
+    0 => :amendment(3s, target, "amendment {@filed.size}")
     1 => :withdrawal(target)
     else => :original(target.made_at, "report {@filed.size}")
   }

@@ -45,7 +45,7 @@ pub proof fn log_waits_for_everyone(cluster: Cluster, id: NodeId, released: Repo
 
 pub proof fn correction_follows_its_original(cluster: Cluster, id: NodeId, position: Size) {
   require id < cluster.nodes.size, position < cluster.log(id).size
-  claim if cluster.log(id)[position].content is :amendment(target, _) | :withdrawal(target) {
+  claim if cluster.log(id)[position].content is :amendment(_, target, _) | :withdrawal(target) {
     any earlier in 0..position { cluster.log(id)[earlier].is_named_by(target) }
   }
 

@@ -13,7 +13,7 @@ test "notes come out in the order made, skipping those that must still wait" (st
       }
       :amend(second) => {
         target = Reference { author: 0, made_at: second * 1s }
-        content = Content.amendment(target, "{index}")
+        content = Content.amendment(3s, target, "{index}")
         notebook.keep(content, lacks: if held.has(target) { none } else { target })
         model.push(content)
       }

@@ -7,6 +7,8 @@ import ./report { NodeId, Reference, Report }
 pub data Row { made_at: Duration, author: NodeId, amended_by: NodeId? = none, text: Text }
 pub data Record { rows: List<Row>, withdrawn_count: Int }
 
+data Amendment { made_at: Duration, author: NodeId, text: Text }
+
 pub fn Record.new(cluster: Cluster) -> Record {
   claim result.is_record_of(cluster.common_log())
 
@@ -31,16 +33,30 @@ spec fn row_for(report: Report, log: [Report]) -> Row? {
   :original(made_at, text) = report.content else return none
   if is_withdrawn(report, log) { return none }
   author = report.author
-  match last_amendment(Reference { author, made_at }, log) {
-    some((amended_by, new_text)) => Row { made_at, author, amended_by, text: new_text }
+  match latest_amendment(Reference { author, made_at }, log) {
+    some(latest) => Row { made_at, author, amended_by: latest.author, text: latest.text }
     none => Row { made_at, author, text }
   }
 }
 
-spec fn last_amendment(original: Reference, log: [Report]) -> (NodeId, Text)? {
+spec fn as_amendment_of(original: Reference, report: Report) -> Amendment? {
+  :amendment(made_at, target, text) = report.content else return none
+  if target == original { Amendment { made_at, author: report.author, text } } else { none }
+}
+
+// The amendment that was made last. Of several made at that time, it's the last in the log.
+spec fn latest_amendment(original: Reference, log: [Report]) -> Amendment? {
+  claim result is none or any report in log { as_amendment_of(original, report) == result }
+  claim every report in log {
+    if as_amendment_of(original, report) is some(other) {
+      result is some(latest) and other.made_at <= latest.made_at
+    }
+  }
+
   last = try log.last()
-  if last.content is :amendment(target, text) and target == original { return (last.author, text) }
-  last_amendment(original, log[..log.size - 1])
+  before = latest_amendment(original, log[..log.size - 1])
+  amendment = as_amendment_of(original, last) else return before
+  if before is some(other) and other.made_at > amendment.made_at { before } else { amendment }
 }
 
 fn compile(log: [Report]) -> Record {
@@ -57,10 +73,25 @@ fn compile(log: [Report]) -> Record {
     }
   }
 
-  var last_amendments = Map<Reference, (NodeId, Text)>(), withdrawn = Set<Reference>()
+  // An amendment never gives way to words that are older than its own, whenever they were filed.
+  claim every row in result.rows {
+    original = Reference { author: row.author, made_at: row.made_at }
+    every report in log {
+      if as_amendment_of(original, report) is some(amendment) {
+        any other in log {
+          as_amendment_of(original, other) is some(shown)
+            and shown.text == row.text
+            and shown.author == row.amended_by
+            and shown.made_at >= amendment.made_at
+        }
+      }
+    }
+  }
+
+  var latest_amendments = Map<Reference, Amendment>(), withdrawn = Set<Reference>()
   for index, report in log {
     invariant every target: Reference {
-      last_amendments.get(target) == last_amendment(target, log[..index])
+      latest_amendments.get(target) == latest_amendment(target, log[..index])
     }
 
     invariant every target: Reference {
@@ -70,7 +101,9 @@ fn compile(log: [Report]) -> Record {
 
     match report.content {
       :original(_, _) => {}
-      :amendment(target, text) => last_amendments[target] = (report.author, text)
+      :amendment(made_at, target, text) => {
+        latest_amendments[target] = Amendment { made_at, author: report.author, text }
+      }
       :withdrawal(target) => withdrawn.add(target)
     }
   }
@@ -87,8 +120,8 @@ fn compile(log: [Report]) -> Record {
     reference = Reference { author, made_at }
     if withdrawn.has(reference) {
       withdrawn_count += 1
-    } else if last_amendments.get(reference) is some((amended_by, new_text)) {
-      rows.push(Row { made_at, author, amended_by, text: new_text })
+    } else if latest_amendments.get(reference) is some(latest) {
+      rows.push(Row { made_at, author, amended_by: latest.author, text: latest.text })
     } else {
       rows.push(Row { made_at, author, text })
     }

@@ -28,13 +28,13 @@ test "large counts have commas, like the summary's count of reports" {
 
 const goal = Reference { author: 0, made_at: 1s }
 
-test "the last amendment in the log gives the text, and only to the report that it names" {
+test "the latest amendment gives the text, and only to the report that it names" {
   log = log_of([
     (0, :original(1s, "goal")),
     (1, :original(1s, "same time")),
     (0, :original(2s, "same author")),
-    (2, :amendment(goal, "own goal")),
-    (1, :amendment(goal, "header")),
+    (2, :amendment(3s, goal, "own goal")),
+    (1, :amendment(4s, goal, "header")),
   ])
 
   expect compile(log).rows == [
@@ -44,13 +44,23 @@ test "the last amendment in the log gives the text, and only to the report that 
   ]
 }
 
+test "amendments go by the time made, and ties by their order in the log" {
+  times = List.filled_by(4, _ => each(1s, 1001ms, 9999999999m))
+  var reports: List<(NodeId, Content)> = [(0, :original(1s, "goal"))]
+  for author, at in times { reports.push((author, :amendment(at, goal, "by {author}"))) }
+
+  winner = times.find_last_where(at => at == times.max()) else panic("one time is the latest")
+  expect compile(log_of(reports)).rows
+    == [Row { made_at: 1s, author: 0, amended_by: winner, text: "by {winner}" }]
+}
+
 test "a withdrawal is final, and counts once" {
   log = log_of([
     (0, :original(1s, "goal")),
-    (1, :amendment(goal, "own goal")),
+    (1, :amendment(2s, goal, "own goal")),
     (1, :withdrawal(goal)),
     (0, :withdrawal(goal)),
-    (0, :amendment(goal, "header")),
+    (0, :amendment(9s, goal, "header")),
   ])
 
   expect compile(log) == Record { rows: [], withdrawn_count: 1 }

@@ -12,14 +12,14 @@ pub data Reference { author: NodeId, made_at: Duration }
 // What an official has to say. It may be filed later than it was made.
 pub type Content =
   | original(made_at: Duration, Text)
-  | amendment(Reference, Text)
+  | amendment(made_at: Duration, Reference, Text)
   | withdrawal(Reference)
 
 // Returns the original that this corrects, or none if it isn't a correction.
 pub fn Content.target(self) -> Reference? {
   match self {
     :original(_, _) => none
-    :amendment(target, _) | :withdrawal(target) => target
+    :amendment(_, target, _) | :withdrawal(target) => target
   }
 }
 

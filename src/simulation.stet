@@ -150,7 +150,7 @@ fn Simulation.play(edit self, cue: Cue) {
   id = cue.device
   match cue.action {
     :report(text) => @file_or_keep(id, :original(cue.at, text))
-    :amend(target, text) => @file_or_keep(id, :amendment(target, text))
+    :amend(target, text) => @file_or_keep(id, :amendment(cue.at, target, text))
     :withdraw(target) => @file_or_keep(id, :withdrawal(target))
     :crash => @crash(id, :off)
     :restart => {

@@ -562,7 +562,7 @@ test "in any match, what's made is filed in order, as soon as its device is on a
 
 // Returns true if the content corrects one of these reports, or isn't a correction.
 fn has_original(reports: [Report], content: Content) -> Bool {
-  (:amendment(target, _) | :withdrawal(target)) = content else return true
+  (:amendment(_, target, _) | :withdrawal(target)) = content else return true
   reports.any(report => {
     report.author == target.author and report.content is :original(at, _) and at == target.made_at
   })
@@ -597,7 +597,7 @@ test "a restart files an official's correction of their own kept report in its t
 
   expect run.simulation.cluster.nodes[0].journal.held[0].map(report => report.content.value) == [
     :original(3s, "foul"),
-    :amendment(Reference { author: 0, made_at: 3s }, "dive"),
+    :amendment(4s, Reference { author: 0, made_at: 3s }, "dive"),
     :original(5s, "card"),
   ]
 

@@ -132,8 +132,9 @@ fn Spectator.rows(self) -> List<Text> {
   })
 }
 
-// Works out the record by hand, making each correction as it comes.
-fn Spectator.record(self) -> Record {
+// Works out the record by hand, making each correction as it comes, unless it has been overruled.
+// `amended_at` has the script's time for each amendment, by its text.
+fn Spectator.record(self, amended_at: Map<Text, Duration>) -> Record {
   var rows = List<Row>(), withdrawn_count = 0
   for (id, report) in @released {
     if id != 0 or @released.count(release => release.1 == report) < 3 { continue }
@@ -146,7 +147,11 @@ fn Spectator.record(self) -> Record {
         place = rows.count(row => row.made_at <= made_at)
         rows.insert(place, Row { made_at, author: report.author, text })
       }
-      (:amendment(_, text), some(index)) => {
+      (:amendment(_, _, text), some(index)) => {
+        if amended_at.get(rows[index].text) is some(shown_at) and shown_at > amended_at[text] {
+          continue
+        }
+
         rows[index].text = text
         rows[index].amended_by = report.author
       }
@@ -171,6 +176,7 @@ test "wherever a run is cut off, its summary and its record agree with its timel
 ) {
   var text = "devices ann bob cy\n0:00 cy report incident\n", made_count = lines.size + 1
   originals = lines.map(((line, _)) => (line.ms, line.official)) + [(0, :cy)]
+  var amended_at = Map<Text, Duration>()
   for index, (line, corrections) in lines {
     start = "0:00.{line.ms.zero_pad(3)} {line.official.name}"
     text.add("{start} report incident {index}\n")
@@ -180,9 +186,11 @@ test "wherever a run is cut off, its summary and its record agree with its timel
     target = "{line.official.name} 0:00.{line.ms.zero_pad(3)}"
     for Correction { ms_later, official, withdraws } in corrections {
       made_count += 1
-      at = match_time.format((Int(line.ms) + ms_later) * 1ms)
-      action = if withdraws { "withdraw {target}" } else { "amend {target} incident {made_count}" }
-      text.add("{at} {official.name} {action}\n")
+      at = (Int(line.ms) + ms_later) * 1ms
+      new_text = "incident {index}, version {made_count}"
+      if not withdraws { amended_at[new_text] = at }
+      action = if withdraws { "withdraw {target}" } else { "amend {target} {new_text}" }
+      text.add("{match_time.format(at)} {official.name} {action}\n")
     }
   }
 
@@ -198,7 +206,7 @@ test "wherever a run is cut off, its summary and its record agree with its timel
   expect shown.filter(line => line.contains("incident") or line.contains("withdraws"))
     == spectator.rows()
 
-  expect Record(run.cluster) == spectator.record()
+  expect Record(run.cluster) == spectator.record(amended_at)
 
   is_finished = spectator.released.size == 3 * made_count
   expect is_complete(run) == is_finished and culprits(run).is_empty() == is_finished

@@ -48,7 +48,7 @@ fn describe(happening: Happening, names: [Text]) -> Text {
 pub fn describe_content(content: Content, names: [Text]) -> Text {
   match content {
     :original(_, text) => text
-    :amendment(target, text) => "amends {describe_reference(target, names)}: {text}"
+    :amendment(_, target, text) => "amends {describe_reference(target, names)}: {text}"
     :withdrawal(target) => "withdraws {describe_reference(target, names)}"
   }
 }
@@ -117,6 +117,6 @@ test "names line up by their width on screen" {
 test "a correction is shown with the author and time of its original" {
   target = Reference { author: 1, made_at: 12m }
   names: List<Text> = ["ann", "bob"]
-  expect describe_content(:amendment(target, "Goal"), names) == "amends bob 12:00.000: Goal"
+  expect describe_content(:amendment(13m, target, "Goal"), names) == "amends bob 12:00.000: Goal"
   expect describe_content(:withdrawal(target), names) == "withdraws bob 12:00.000"
 }
