@@ -20,8 +20,9 @@
    whose name begins with `#`.
 9. In every log, a correction comes after the report that it corrects, whatever the faults, and that
    report stays there unchanged.
-10. The record has each original that every device has released exactly once, with its last such
-    amendment, unless every device has released its withdrawal. It has nothing else.
+10. The record has each original that every device has released exactly once, unless every device has
+    released its withdrawal. It shows each with the latest-made of its amendments that every device has
+    released, and has nothing else.
 11. Corrections and the record change nothing for a run that uses neither: the same script, options
     and seed give the same output and exit code.
 12. A report is only ever ignored as a double tap of one that its own official made, and that one

@@ -81,7 +81,8 @@ That ends with:
 - Each original that isn't withdrawn has a row. With no rows, there's no table.
 - `time` is when the official made the original, even if it was filed later. Rows go by that time, and
   ties by their order in the log.
-- The amendment that's last in the log gives the text and `amended by`.
+- The amendment that was made latest, by the script's times, gives the text and `amended by`, whenever
+  it was filed. A tie goes to the one that's last in the log.
 - A withdrawal is final. Later corrections are still released but change nothing, and the report counts
   as withdrawn once.
 
@@ -142,8 +143,8 @@ crashes. A device is *silent* if it's down or disconnected.
 - It's made from just the reports that every device has released.
 - It has one row for each original among them, unless its withdrawal is among them too, and no other
   rows. The originals that have no row are counted as withdrawn, once each.
-- A row has the original's author and time. The last amendment among those reports, if there is one,
-  gives its text and who amended it.
+- A row has the original's author and time. The latest-made of its amendments among those reports, if it
+  has any, gives its text and who amended it. A tie goes to the last in the log.
 - Rows are in order of time, and then of the log.
 
 **Double taps** (src/double_tap.stet)
@@ -195,7 +196,7 @@ printed or the exit code. Outside the devices' rules, they don't rule out a pani
 - When a wait is announced, the reasons given for it, and that an unfinished run always blames someone.
 - That a device counts as recovering for 2 seconds after each restart, so that a perfect network isn't
   blamed for a crash.
-- That a report carries the time of its line in the script.
+- That a report or an amendment carries the time of its line in the script.
 - That kept reports and corrections are each filed once, as soon as they can be and in the order made.
 - That a match without corrections runs as it did before there were any.
 - That a double tap leaves only its line in the timeline and its count in the summary. Generated matches

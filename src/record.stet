@@ -102,6 +102,8 @@ fn compile(log: [Report]) -> Record {
     match report.content {
       :original(_, _) => {}
       :amendment(made_at, target, text) => {
+        // A device that has been silent files with a low stamp, so the log isn't in order of time.
+        if latest_amendments.get(target) is some(latest) and latest.made_at > made_at { continue }
         latest_amendments[target] = Amendment { made_at, author: report.author, text }
       }
       :withdrawal(target) => withdrawn.add(target)
