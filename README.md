@@ -25,7 +25,8 @@ The last one never finishes, because a device doesn't come back. It ends like th
 `7/assistant` is a report's stamp and author. Time is simulated, and the same seed gives the same run.
 A run ends when nothing is left to do, or `--overtime` after the script's last event. It exits with 0
 if every report that wasn't ignored was released everywhere, 1 if any is still waiting, and 2 for a bad
-script or option. It exits with 101 if its output can't be written. `--help` lists the options.
+script or option. Finished or not, if any of its output can't be written, it says so on standard error
+and exits with 101, though a broken pipe ends it quietly. `--help` lists the options.
 
 ## Scripts
 A script names the devices, and then says what happens to them. Pass `-` to read it from standard input.
@@ -206,5 +207,6 @@ printed or the exit code. Outside the devices' rules, they don't rule out a pani
 - That each option has its own effect, at about the rate that was asked for.
 - Reading a script, the exit code, and what's printed. The record, the summary's reports, and its
   counts of messages and crashes are compared with the timeline.
+- That a run says when its output is full, closed or cut short (test/lost_output.sh).
 - Large runs: 100,000 reports, 100,000 lines of which half are corrections, 100,000 reports of which
   half are double taps, 100 devices, and a day of silence (test/long_match.sh).

@@ -2,7 +2,7 @@
 //
 // Plays a match on a simulated cluster of officials' devices, and shows what they release. Exits
 // with 0 if every report that wasn't ignored was released everywhere, 1 if any is still waiting,
-// and 2 for bad input.
+// 2 for bad input, and 101 if any output was lost.
 import cli
 import io
 import system
@@ -81,5 +81,12 @@ fn main() -> u8 {
     return io.report(2, "officials: {system.unquoted_line(message)}")
   }
 
-  play(match_script, options)
+  exit_code = play(match_script, options)
+
+  // The runtime would report lost output in these words, but only for an exit code of 0.
+  if Stdout.flush() is :failed(_) {
+    return io.report(101, "The program couldn't write its standard output.")
+  }
+
+  exit_code
 }
