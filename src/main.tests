@@ -1013,3 +1013,74 @@ test "of two amendments made at the same time, the last in the log stands" with 
     }
   })
 }
+
+test "withdrawing a double tap doesn't remove the report after it" with scenarios {
+  input = """
+    devices a b
+    12:00 a report Goal
+    12:00.8 a report Goal
+    12:01.6 a report Goal
+    13:00 b withdraw a 12:00.8
+    """
+
+  with_tool(() => {
+    expect run_command("- {calm} --show summary --record --double-tap 1000ms", input: input)
+      == CommandResult {
+        stdout: """
+          The run ended at 13:00.500.
+          Messages: 8 sent, 0 lost, 0 repeated. Crashes: 0.
+          Double taps ignored: 0.
+
+          #  stamp  author  released by  report
+          1      1  a       2 of 2       Goal
+          2      6  a       2 of 2       Goal
+          3     11  a       2 of 2       Goal
+          4     15  b       2 of 2       withdraws a 12:00.800
+
+          Every device released the same 4 reports.
+
+          Final record: 2 standing, 1 withdrawn.
+          time       author  amended by  report
+          12:00.000  a       -           Goal
+          12:01.600  a       -           Goal
+
+          """,
+      }
+  })
+}
+
+test "a double tap takes its own correction, and withdrawing the first tap brings none back"
+    with scenarios {
+  input = """
+    devices a b
+    12:00 a report Goal
+    12:00.4 a report Goal
+    12:00.8 a report Goal
+    13:00 b amend a 12:00.4 Yellow card
+    14:00 b withdraw a 12:00
+    """
+
+  with_tool(() => {
+    expect run_command("- {calm} --show summary --record --double-tap 1000ms", input: input)
+      == CommandResult {
+        stdout: """
+          The run ended at 14:00.500.
+          Messages: 8 sent, 0 lost, 0 repeated. Crashes: 0.
+          Double taps ignored: 1.
+
+          #  stamp  author  released by  report
+          1      1  a       2 of 2       Goal
+          2      6  a       2 of 2       Goal
+          3     10  b       2 of 2       amends a 12:00.400: Yellow card
+          4     15  b       2 of 2       withdraws a 12:00.000
+
+          Every device released the same 4 reports.
+
+          Final record: 1 standing, 1 withdrawn.
+          time       author  amended by  report
+          12:00.400  a       b           Yellow card
+
+          """,
+      }
+  })
+}
