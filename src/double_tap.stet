@@ -3,20 +3,23 @@
 import ./report { NodeId, Reference }
 import ./script { Cue }
 
-// The cue at this position is a report by this official, and isn't ignored.
-spec fn is_kept_report(cues: [Cue], ignored: Set<Size>, index: Int, official: NodeId) -> Bool {
-  cues[index].device == official and cues[index].action is :report(_) and not ignored.has(index)
+spec fn repeats(cue: Cue, earlier: Cue?, window: Duration) -> Bool {
+  earlier is some(first) and first.action == cue.action and cue.at - first.at <= window
 }
 
-// The official's last report that wasn't ignored has the same text, and is recent enough.
-spec fn is_double_tap(cues: [Cue], ignored: Set<Size>, index: Int, window: Duration) -> Bool {
-  cue = cues[index]
-  any last in 0..index {
-    is_kept_report(cues, ignored, last, cue.device)
-      and (every later in last + 1..index { not is_kept_report(cues, ignored, later, cue.device) })
-      and cues[last].action == cue.action
-      and cue.at - cues[last].at <= window
-  }
+// A first tap is a report that isn't a double tap. This is the official's last one before `end`.
+spec fn last_first_tap(cues: [Cue], end: Int, official: NodeId, window: Duration) -> Cue? {
+  decreases end
+  claim if result is some(first) { first.action is :report(_) }
+
+  cue = try cues.get(end - 1)
+  earlier = last_first_tap(cues, end - 1, official, window)
+  is_own_report = cue.device == official and cue.action is :report(_)
+  if is_own_report and not repeats(cue, earlier, window) { cue } else { earlier }
+}
+
+spec fn is_double_tap(cues: [Cue], index: Int, window: Duration) -> Bool {
+  repeats(cues[index], last_first_tap(cues, index, cues[index].device, window), window)
 }
 
 spec fn is_corrected(cues: [Cue], original: Reference) -> Bool {
@@ -29,7 +32,7 @@ spec fn is_corrected(cues: [Cue], original: Reference) -> Bool {
 pub fn find(cues: [Cue], window: Duration) -> Set<Size> {
   claim every index, cue in cues {
     result.has(index)
-      == (is_double_tap(cues, result, index, window)
+      == (is_double_tap(cues, index, window)
         and not is_corrected(cues, Reference { author: cue.device, made_at: cue.at }))
   }
 
@@ -54,18 +57,20 @@ pub fn find(cues: [Cue], window: Duration) -> Set<Size> {
   for index, cue in cues {
     invariant every done in ignored { done < index }
     invariant every official, last in last_reports {
-      last < index and is_kept_report(cues, ignored, last, official)
+      last < index
+        and cues[last].device == official
+        and cues[last].action is :report(_)
+        and not ignored.has(last)
     }
 
-    invariant every done in 0..index {
-      if is_kept_report(cues, ignored, done, cues[done].device) {
-        last_reports.get(cues[done].device) is some(last) and done <= last
-      }
+    invariant every official: NodeId {
+      last_reports.get(official).map(last => cues[last])
+        == last_first_tap(cues, index, official, window)
     }
 
     invariant every done in 0..index {
       ignored.has(done)
-        == (is_double_tap(cues, ignored, done, window)
+        == (is_double_tap(cues, done, window)
           and not corrected.has(Reference { author: cues[done].device, made_at: cues[done].at }))
     }
 
@@ -83,6 +88,52 @@ pub fn find(cues: [Cue], window: Duration) -> Set<Size> {
   }
 
   ignored
+}
+
+// Adding a correction anywhere in a script, or taking one out, never changes whether a report that
+// it doesn't name is ignored.
+pub proof fn correction_affects_only_its_original(
+  before: [Cue],
+  after: [Cue],
+  added: Size,
+  target: Reference,
+  window: Duration,
+) {
+  require added < after.size, before == after[..added] + after[added + 1..]
+  require after[added].action is :amend(named, _) | :withdraw(named) and named == target
+  claim every index, cue in before {
+    if not cue.is_named_by(target) {
+      find(before, window).has(index)
+        == find(after, window).has(if index < added { index } else { index + 1 })
+    }
+  }
+
+  prove every index in 0..before.size {
+    is_double_tap(before, index, window)
+      == is_double_tap(after, if index < added { index } else { index + 1 }, window)
+  } by {
+    only_reports_decide_first_taps(before, after, added, index, before[index].device, window)
+  }
+}
+
+proof fn only_reports_decide_first_taps(
+  before: [Cue],
+  after: [Cue],
+  added: Size,
+  end: Int,
+  official: NodeId,
+  window: Duration,
+) {
+  require added < after.size, before == after[..added] + after[added + 1..]
+  require after[added].action is not :report(_), 0 <= end <= before.size
+
+  spec last = last_first_tap(before, end, official, window)
+  claim if end <= added { last_first_tap(after, end, official, window) == last }
+  claim if end >= added { last_first_tap(after, end + 1, official, window) == last }
+
+  if end > 0 {
+    only_reports_decide_first_taps(before, after, added, end - 1, official, window)
+  }
 }
 
 fn is_repeat(cue: Cue, earlier: Cue, window: Duration) -> Bool {

@@ -14,7 +14,7 @@ test "a report is a double tap up to the very end of the window" {
   expect ignored_among("9999999999:00 ann report Goal; 9999999999:02 ann report Goal") == [1]
 }
 
-test "the window starts at the last report that wasn't ignored" {
+test "the window starts at the last report that wasn't a double tap" {
   taps = List.filled_by(7, second => "0:0{second} ann report Goal")
   expect ignored_among(taps.join("; ")) == [1, 2, 4, 5]
 }
@@ -45,14 +45,25 @@ test "nothing but a report is a double tap" {
   expect ignored_among("0:01 ann report Goal; 0:02 ann {action}; 0:02 ann {action}") == []
 }
 
-test "a report that a correction names isn't ignored, and starts a new window" {
+test "a double tap that a correction names isn't ignored, but starts no new window" {
   correction = each("withdraw ann 0:02", "amend ann 00:02.000 Foul")
   taps = "0:01 ann report Goal; 0:02 ann report Goal; 0:04 ann report Goal"
   expect ignored_among(taps) == [1]
-  expect ignored_among("{taps}; 9:00 {each("ann", "bob")} {correction}") == [2]
+  expect ignored_among("{taps}; 9:00 {each("ann", "bob")} {correction}") == []
 }
 
 test "a correction spares only the report that it names" {
   taps = "0:01 ann report Goal; 0:01 bob report Goal; 0:02 ann report Goal; 0:02 bob report Goal"
   expect ignored_among("{taps}; 0:03 ann withdraw bob 0:02") == [2]
+}
+
+test "a correction never changes whether a report that it doesn't name is ignored" {
+  texts = List.filled_by(6, _ => each("Goal", "Foul"))
+  taps = List.filled_by(6, second => "0:0{second} ann report {texts[second]}").join("; ")
+  for named in 0..6 {
+    for correction in ["withdraw ann 0:0{named}", "amend ann 0:0{named} Dive"] {
+      expect ignored_among("{taps}; 9:00 bob {correction}")
+        == ignored_among(taps).filter(index => index != named)
+    }
+  }
 }

@@ -717,7 +717,7 @@ test "without --double-tap, both taps are filed" with scenarios {
   })
 }
 
-test "double taps go by the script's times, and by the last report that wasn't ignored"
+test "double taps go by the script's times, and by the last report that wasn't one"
     with scenarios {
   input = """
     devices referee

@@ -610,19 +610,21 @@ test "a restart files an official's correction of their own kept report in its t
 // taps, and the script without them. A line is [time, official, verb, ..], and times sort as text.
 fn strike_out_double_taps(text: Str, window: Duration) -> (List<Entry>, Text) {
   lines = text.lines()[1..].map(line => line.words().list()).sorted_by(words => words[0])
-  var ignored = List<Entry>(), kept = List<List<Str>>()
+  var ignored = List<Entry>(), kept = List<List<Str>>(), first_taps = List<List<Str>>()
   for words in lines {
     at = match_time.parse(words[0]) else panic("a line begins with a time")
-    last = kept.last_where(other => other[1] == words[1] and other[2] == "report")
+    last = first_taps.last_where(other => other[1] == words[1])
     is_corrected = lines.any(other => {
       other[2] is "amend" | "withdraw" and other[3] == words[1] and other[4] == words[0]
     })
 
-    if last is some(first)
-        and first[2..] == words[2..]
-        and match_time.parse(first[0]) is some(first_at)
-        and at <= first_at + window
-        and not is_corrected {
+    is_double_tap = last is some(first)
+      and first[2..] == words[2..]
+      and match_time.parse(first[0]) is some(first_at)
+      and at <= first_at + window
+
+    if words[2] == "report" and not is_double_tap { first_taps.push(words) }
+    if is_double_tap and not is_corrected {
       official = Official.from_name(words[1]) else panic("a line names an official")
       ignored.push(Entry { at, device: Int(official), happening: :ignored(words[3..].join(" ")) })
     } else {
