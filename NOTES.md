@@ -1,10 +1,7 @@
 # Notes
 
 ## Open questions about the spec
-- What should happen when an `amend` or `withdraw` line names a report that's a double tap? The
-  correction has to be released, and rule 9 puts its original ahead of it in every log. So for now that
-  report isn't ignored: it's filed as usual, and the correction applies to it alone. The other way is to
-  ignore it and correct the first tap, but then withdrawing the extra goal would remove the real one.
+None.
 
 ## Rules that must always hold
 1. Every device releases the same reports in the same order. One log may lag, but never differs.
@@ -26,7 +23,7 @@
 11. Corrections and the record change nothing for a run that uses neither: the same script, options
     and seed give the same output and exit code.
 12. A report is only ever ignored as a double tap of one that its own official made, and that one
-    isn't ignored.
+    isn't ignored. A correction never changes whether a report that it doesn't name is ignored.
 13. Without `--double-tap`, the same script, options and seed give the same output and exit code as
     before there was such an option.
 

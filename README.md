@@ -91,9 +91,9 @@ That ends with:
 An official who presses the button twice files the same report twice. `--double-tap TIME` ignores the
 second one. TIME is written like that of `--overtime`, as in `500ms` or `2s`, and is at least 1ms.
 
-A `report` line is a double tap if the same official's last report that wasn't ignored has exactly the
-same text, and was made at most TIME earlier. That goes by the script's times, with ties in the order
-written, whether or not the device is down or disconnected, and whatever other lines come in between.
+A `report` line is a double tap if the same official's last report that wasn't itself a double tap has
+exactly the same text, and was made at most TIME earlier. That goes by the script's times, with ties in the
+order written, whether or not the device is down or disconnected, and whatever other lines come in between.
 
 A double tap isn't filed or kept, uses no stamp and sends nothing. It's in no log, table or record, and
 counts for neither blame nor the exit code. It's still an event of the script, for when the run ends.
@@ -105,8 +105,12 @@ With the option, the summary has a line such as `Double taps ignored: 1.` below 
 
 - An `amend` or `withdraw` line is never a double tap, and the option changes no script's refusal.
 - A report that any correction names is never ignored, since the correction has to follow it in the log.
-  It's filed as usual, and later taps are compared with it. So withdrawing the second tap leaves the
-  first one standing, and amending it leaves both in the record.
+  Such a double tap is filed as usual, isn't counted as ignored, and takes that correction alone. So
+  withdrawing the second tap leaves the first one standing, and amending it leaves both in the record.
+  It's still a double tap, so later reports aren't compared with it.
+- **Withdrawing the first tap brings no ignored one back.** If a goal was tapped twice, that leaves no
+  goal in the record, since a script can't say whether the tap or the goal was meant. To keep the goal,
+  withdraw the second tap, or neither.
 
 ## The rules that a device follows
 They're in src/node.stet and src/journal.stet.
@@ -153,6 +157,7 @@ crashes. A device is *silent* if it's down or disconnected.
   correction names it. No other kind of line is marked.
 - Each marked report repeats an earlier one by the same official, which isn't marked. That one can still
   be amended or withdrawn, so its words may not reach the record.
+- Adding or removing a correction never changes whether a report that it doesn't name is marked.
 
 That a run ignores just the marked lines is only tested.
 

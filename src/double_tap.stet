@@ -53,10 +53,10 @@ pub fn find(cues: [Cue], window: Duration) -> Set<Size> {
   }
 
   corrected = correction_targets(cues)
-  var ignored = Set<Size>(), last_reports = Map<NodeId, Size>()
+  var ignored = Set<Size>(), last_first_taps = Map<NodeId, Size>()
   for index, cue in cues {
     invariant every done in ignored { done < index }
-    invariant every official, last in last_reports {
+    invariant every official, last in last_first_taps {
       last < index
         and cues[last].device == official
         and cues[last].action is :report(_)
@@ -64,7 +64,7 @@ pub fn find(cues: [Cue], window: Duration) -> Set<Size> {
     }
 
     invariant every official: NodeId {
-      last_reports.get(official).map(last => cues[last])
+      last_first_taps.get(official).map(last => cues[last])
         == last_first_tap(cues, index, official, window)
     }
 
@@ -75,15 +75,11 @@ pub fn find(cues: [Cue], window: Duration) -> Set<Size> {
     }
 
     if cue.action is not :report(_) { continue }
-
-    // A correction can only be filed after its original, so ignoring that would strand it.
-    is_needed = corrected.has(Reference { author: cue.device, made_at: cue.at })
-    if not is_needed
-        and last_reports.get(cue.device) is some(last)
-        and is_repeat(cue, cues[last], window) {
-      ignored.add(index)
+    if last_first_taps.get(cue.device) is some(last) and is_repeat(cue, cues[last], window) {
+      // A correction can only be filed after its original, so ignoring that would strand it.
+      if not corrected.has(Reference { author: cue.device, made_at: cue.at }) { ignored.add(index) }
     } else {
-      last_reports[cue.device] = index
+      last_first_taps[cue.device] = index
     }
   }
 

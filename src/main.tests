@@ -717,8 +717,7 @@ test "without --double-tap, both taps are filed" with scenarios {
   })
 }
 
-test "double taps go by the script's times, and by the last report that wasn't one"
-    with scenarios {
+test "double taps go by the script's times, and by the last report that wasn't one" with scenarios {
   input = """
     devices referee
     5:03 referee report Corner
