@@ -1083,3 +1083,71 @@ test "a double tap takes its own correction, and withdrawing the first tap bring
       }
   })
 }
+
+test "a report that isn't filed yet is held up by every silent device" with scenarios {
+  input = """
+    devices a b c
+    0:00 a crash
+    0:00 c crash
+    1:00 a report Goal
+    """
+
+  with_tool(() => {
+    expect run_command("- {calm} --record", input: input) == CommandResult {
+      exit_code: 1,
+      stdout: """
+        00:00.000  a  crashes
+        00:00.000  c  crashes
+        01:00.000  a  is down, so its official will file later: Goal
+
+        The run ended at 01:00.000.
+        Messages: 0 sent, 0 lost, 0 repeated. Crashes: 2.
+
+        #  stamp  author  released by  report
+        -      -  a       not filed    Goal
+
+        a  released 0  is down
+        b  released 0  is running
+        c  released 0  is down
+
+        Held up by a (down), c (down).
+
+        Provisional record: 0 standing, 0 withdrawn.
+
+        """,
+    }
+  })
+}
+
+test "a device that's down is held up by one whose acknowledgment it forgot" with scenarios {
+  input = """
+    devices a b
+    0:01 a report Goal
+    0:01.002 a crash
+    0:02 b crash
+    """
+
+  with_tool(() => {
+    expect run_command("- {calm}", input: input) == CommandResult {
+      exit_code: 1,
+      stdout: """
+        00:01.000  a  files 1/a: Goal
+        00:01.001  b  releases 1/a as #1
+        00:01.002  a  crashes
+        00:02.000  b  crashes
+
+        The run ended at 00:02.000.
+        Messages: 2 sent, 0 lost, 0 repeated. Crashes: 2.
+
+        #  stamp  author  released by  report
+        1      1  a       1 of 2       Goal
+
+        a  released 0  is down
+        b  released 1  is down
+
+        Held up by a (down), b (down).
+
+        """,
+    }
+  })
+}
