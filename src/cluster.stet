@@ -79,6 +79,15 @@ pub fn Cluster.is_caught_up(self, id: NodeId) -> Bool {
   true
 }
 
+// The peer holds up none of the filed reports that the node has still to release.
+pub spec fn Cluster.is_done_with(self, id: Int, peer: Int) -> Bool {
+  every author in 0..@nodes.size {
+    every report in @filed_by(author) {
+      @log(id).has(report) or not @nodes[id].waits_for(peer, report)
+    }
+  }
+}
+
 // Returns what every node has released. That's the shortest log, which is the start of the others.
 pub fn Cluster.common_log(self) -> [Report] {
   require @nodes.size > 0

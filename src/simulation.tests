@@ -2,6 +2,7 @@ import ./faults { Conditions }
 import ./helpers { text_of }
 import ./match_time
 import ./report { Reference }
+import ./summary
 
 const calm = Conditions { loss: 0.0, repeat: 0.0, delay: 1ms, crash: 0.0, downtime: 1ms }
 const stormy = Conditions { loss: 40.0, repeat: 30.0, delay: 2s, crash: 5.0, downtime: 3s }
@@ -662,5 +663,38 @@ test "in any match, a double tap leaves only its line in the timeline, and all e
     log = run.released_by(id)
     expect log.size == made_count - ignored.size
     for position, report in log { expect has_original(log[..position], report.content) }
+  }
+}
+
+// In a long match, a device that's silent is nearly always behind too, and is blamed for that.
+type FewLines = List<Line> where it.size <= 8
+
+test "wherever a match is cut off, bringing back just those that hold it up finishes it" (
+  lines: FewLines,
+  seed: u64,
+  is_stormy: Bool,
+  tenths_later: Lag,
+) {
+  set_time_limit(120s)
+  for count in 1..=lines.size {
+    (abandoned, _) = script_of(lines[..count]).cut_text("0:30 ann restart")
+    match_script = script.parse(abandoned)
+    cutoff = match_script.cues[match_script.cues.size - 1].at + tenths_later * 100ms
+    var run = Simulation(match_script, Faults(if is_stormy { stormy } else { calm }, seed), 1m)
+    while run.agenda.peek() is some(next) and next.at <= cutoff { _ = run.step() }
+
+    blamed = summary.culprits(run)
+    run.faults = Faults(calm, seed)
+    for id in 0..4 {
+      // A random crash lasts too, so that only a device that's named comes back.
+      is_down = run.devices[id].power != :on
+      if is_down { run.crash(id, :off) }
+      if not blamed.has(id) { continue }
+      run.devices[id].is_connected = true
+      if is_down { run.restart(id) }
+    }
+
+    while run.step() is not none {}
+    expect summary.is_complete(run)
   }
 }

@@ -90,6 +90,16 @@ pub fn culprits(run: Simulation) -> List<NodeId> {
     result.has(id) == any waiter in 0..run.devices.size { holds_up(run, id, waiter) }
   }
 
+  // The run can do without any silent device that's left out. Its log is complete, nothing more will
+  // be filed, and no log has to wait for it again.
+  claim every id, device in run.devices {
+    if (device.power != :on or not device.is_connected) and not result.has(id) {
+      run.cluster.has_released_everything(id) and every waiter, other in run.devices {
+        other.notebook.notes.size == 0 and run.cluster.is_done_with(waiter, id)
+      }
+    }
+  }
+
   var blamed = Set<NodeId>()
   for waiter in 0..run.devices.size {
     invariant every id: NodeId {
