@@ -12,7 +12,8 @@ None.
 5. A log holds only reports that an official filed, exactly as they were filed.
 6. Once every device is running and messages get through, every correction, and every report that
    wasn't ignored, is released everywhere.
-7. When a log is waiting, the run says who is holding it up.
+7. When a log is waiting, the run says who is holding it up. An unfinished run would finish if every
+   device in `Held up by` were on and connected, messages got through, and nothing else failed.
 8. A script that is accepted runs with exactly the devices that it names: at most 100, and none
    whose name begins with `#`.
 9. In every log, a correction comes after the report that it corrects, whatever the faults, and that
@@ -50,8 +51,9 @@ None.
   blamed. A running peer is blamed only if nothing silent or recovering explains its missing answer.
 - For 2 seconds after a restart, a device is "recovering from a crash". It works as usual, but it's
   blamed for a missing answer that nothing silent explains, even one that it's waiting for itself.
-- An unfinished run also blames a silent device that has something left to file or release. A silent
-  device that has released everything is blamed only if a device that's on needs its answer.
+- `Held up by` names those that the devices' rows wait for. It also names a silent device if that has
+  something left to release, if anything is `not filed`, or if another device, on or not, has a filed
+  report still to release and lacks its acknowledgment of that report. A crash forgets acknowledgments.
 - The summary's `lost` includes what a disconnected device sent, but not what a silent one missed.
   Its crashes include the script's. `--repeat` is the chance for each message that isn't lost.
 - The counts after `holds`, in `--show messages`, are for each device in order of name.

@@ -174,7 +174,10 @@ That a run ignores just the marked lines is only tested.
 - A running device is blamed only if it owes an answer, and no device that's silent or recovering from a
   crash at that moment explains why. So it may be blamed for the silence of one that has just reconnected.
 - A run ends by blaming just those that hold up the log of a device that's on, and the silent devices
-  that have something left to file or release.
+  that are still needed. One is needed if it has something left to release, if anything isn't filed, or
+  if another device has a filed report still to release and lacks its acknowledgment of it.
+- If a silent device isn't blamed, its log is complete, nothing is left to file, and no device is waiting
+  for it to clear any report.
 - A run counts as complete just when every log has every filed report, and no official has one left
   to file.
 
@@ -200,6 +203,7 @@ printed or the exit code. Outside the devices' rules, they don't rule out a pani
   message arrives once and in time, that a silent device gets nothing in or out, that stamps follow
   Lamport's rules, and that a release follows acknowledgments received since the last crash.
 - When a wait is announced, the reasons given for it, and that an unfinished run always blames someone.
+- That an unfinished run finishes once just the devices in `Held up by` are brought back.
 - That a device counts as recovering for 2 seconds after each restart, so that a perfect network isn't
   blamed for a crash.
 - That a report or an amendment carries the time of its line in the script.

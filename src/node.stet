@@ -10,6 +10,11 @@ const max_reports_per_message = 32
 // many it had filed, which tells the receiver whether any are still on their way.
 pub data Acknowledgment { stamp: Stamp, counts: List<Size> }
 
+// The sender held the report, and said so with a higher stamp.
+pub fn Acknowledgment.covers(self, report: Report) -> Bool {
+  @stamp > report.stamp and @counts[report.author] > report.number
+}
+
 // The acknowledgment is true of its sender's disk. It stays true as that disk grows.
 pub spec fn Acknowledgment.is_true_of(self, sender: Journal) -> Bool {
   @counts.size == sender.held.size
@@ -261,10 +266,7 @@ pub fn Node.obstacle(self, peer: NodeId, next: Report) -> Obstacle? {
   claim (result is not none) == @waits_for(peer, next)
 
   if peer == @journal.owner { return none }
-  latest = @latest[peer]
-  if latest.stamp <= next.stamp or latest.counts[next.author] <= next.number {
-    return :not_acknowledged
-  }
+  if not @latest[peer].covers(next) { return :not_acknowledged }
 
   // What the peer files after its acknowledgment has a higher stamp still. What it filed before
   // may be earlier than `next`, unless it follows a report that's already waiting in line here.

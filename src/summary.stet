@@ -1,5 +1,6 @@
 // How a run ended: the agreed log, what's still waiting, and who is holding it up.
 import unicode
+import ./cluster
 import ./match_time
 import ./report { NodeId, Report }
 import ./simulation { Happening, Simulation }
@@ -73,15 +74,23 @@ pub fn describe(run: Simulation, tally: Tally, names: [Text]) -> Text {
   text
 }
 
-// A device holds up its own log if it's down or disconnected, and has something left to file or
-// release. It holds up the log of any device that's on, if it's to blame for an answer that the
-// next report needs.
-pub spec fn holds_up(run: Simulation, id: Int, waiter: Int) -> Bool {
-  device = run.devices[waiter]
-  is_stalled = (device.power != :on or not device.is_connected)
-    and (device.notebook.notes.size > 0 or not run.cluster.has_released_everything(waiter))
+spec fn is_silent(run: Simulation, id: Int) -> Bool {
+  run.devices.get(id) is some(device) and (device.power != :on or not device.is_connected)
+}
 
-  (id == waiter and is_stalled) or (device.power == :on and run.is_blamed_by(waiter, id))
+// The waiter can't finish without this device. It has something left to file, or it lacks the
+// device's acknowledgment of a report, or it's the device itself and has something left to release.
+spec fn depends_on(run: Simulation, waiter: Int, id: Int) -> Bool {
+  run.devices[waiter].notebook.notes.size > 0
+    or run.cluster.is_owed_acknowledgment(waiter, id)
+    or (id == waiter and not run.cluster.has_released_everything(waiter))
+}
+
+// A silent device holds up any log that can't be finished without it. Any device holds up the log
+// of one that's on, if it's to blame for an answer that the next report needs.
+pub spec fn holds_up(run: Simulation, id: Int, waiter: Int) -> Bool {
+  (is_silent(run, id) and depends_on(run, waiter, id))
+    or (run.devices[waiter].power == :on and run.is_blamed_by(waiter, id))
 }
 
 // Returns the devices that keep a log waiting, in order of name.
@@ -90,10 +99,10 @@ pub fn culprits(run: Simulation) -> List<NodeId> {
     result.has(id) == any waiter in 0..run.devices.size { holds_up(run, id, waiter) }
   }
 
-  // The run can do without any silent device that's left out. Its log is complete, nothing more will
-  // be filed, and no log has to wait for it again.
-  claim every id, device in run.devices {
-    if (device.power != :on or not device.is_connected) and not result.has(id) {
+  // The run can do without any silent device that's left out. Its log is complete, nothing more
+  // will be filed, and no log has to wait for it again.
+  claim every id in 0..run.devices.size {
+    if is_silent(run, id) and not result.has(id) {
       run.cluster.has_released_everything(id) and every waiter, other in run.devices {
         other.notebook.notes.size == 0 and run.cluster.is_done_with(waiter, id)
       }
@@ -109,6 +118,14 @@ pub fn culprits(run: Simulation) -> List<NodeId> {
     blamed.extend(culprits_for(run, waiter))
   }
 
+  prove every id in 0..run.devices.size {
+    if is_silent(run, id) and not blamed.has(id) {
+      every waiter in 0..run.devices.size { run.cluster.is_done_with(waiter, id) }
+    }
+  } by {
+    cluster.complete_log_owes_only_acknowledgments(run.cluster, id)
+  }
+
   blamed.keys().sorted()
 }
 
@@ -121,8 +138,26 @@ fn culprits_for(run: Simulation, waiter: NodeId) -> List<NodeId> {
     blamed = holdup.culprits.map(((id, _)) => id)
   }
 
-  if not device.is_reachable() and is_behind(run, waiter) { blamed.push(waiter) }
+  for id in 0..run.devices.size {
+    invariant every other: NodeId {
+      blamed.has(other)
+        == ((other < id and is_silent(run, other) and depends_on(run, waiter, other))
+          or (device.power == :on and run.is_blamed_by(waiter, other)))
+    }
+
+    if not run.devices[id].is_reachable() and is_needed_by(run, waiter, id) { blamed.push(id) }
+  }
+
   blamed
+}
+
+fn is_needed_by(run: Simulation, waiter: NodeId, id: NodeId) -> Bool {
+  claim result == depends_on(run, waiter, id)
+
+  if id == waiter { return is_behind(run, waiter) }
+
+  // Every device will have to acknowledge what's still to be filed.
+  not run.devices[waiter].notebook.notes.is_empty() or run.cluster.lacks_acknowledgment(waiter, id)
 }
 
 fn filed_count(run: Simulation) -> Int {

@@ -26,12 +26,29 @@ test "a silent device that holds nothing up isn't blamed" {
   leave = each("crash", "disconnect")
   expect blamed_after("0:01 ann report foul; 0:02 cy {leave}") == []
 
-  // Bob's official has a report that can't be filed, and Cy has nothing to do with that.
+  // Ann has Cy's acknowledgment, but not Bob's. Cy leaves after releasing the report.
+  waiting = "0:00 bob disconnect; 0:01 cy report foul; 0:02 ann disconnect; 0:03 bob reconnect"
+  expect blamed_after("{waiting}; 0:05 cy {leave}") == ["ann"]
+
+  // She only needs Cy again if a crash makes her forget that acknowledgment.
+  expect blamed_after("{waiting}; 0:05 cy {leave}; 0:06 ann crash") == ["ann", "cy"]
+}
+
+test "a silent device is blamed if one that's down will need its answer" {
+  leave = each("crash", "disconnect")
+
+  // Bob's official has a report that can't be filed yet, and Cy will have to acknowledge it.
   expect blamed_after("0:01 ann report foul; 0:02 cy {leave}; 0:03 bob crash; 0:04 bob report goal")
-    == ["bob"]
+    == ["bob", "cy"]
 
   // Bob crashes before the acknowledgments reach him, and Cy leaves after releasing the report.
-  expect blamed_after("0:01 bob report foul; 0:01.002 bob crash; 0:02 cy {leave}") == ["bob"]
+  expect blamed_after("0:01 bob report foul; 0:01.002 bob crash; 0:02 cy {leave}") == ["bob", "cy"]
+}
+
+test "a silent device is blamed for an answer that only a later report needs" {
+  // Ann has Cy's acknowledgment of the foul, which is next in line, but not of the goal.
+  waiting = "0:00 bob disconnect; 0:01 cy report foul; 0:02 ann disconnect; 0:03 bob reconnect"
+  expect blamed_after("{waiting}; 0:02.001 cy report goal; 0:05 cy crash") == ["ann", "cy"]
 }
 
 test "a silent device with a complete log is blamed once its answer is needed" {
