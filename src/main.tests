@@ -1151,3 +1151,15 @@ test "a device that's down is held up by one whose acknowledgment it forgot" wit
     }
   })
 }
+
+test "a control character at either end of a line is refused" with scenarios {
+  (input, line_number) = each(
+    ("devices a b\n0:01 a report Goal\u{C}\n", 2),
+    ("devices a b c\r\n0:01 a report Goal\r\n\r# Half time\r\n", 3),
+  )
+
+  with_tool(() => {
+    expect run_command("-", input: input)
+      == refusal("line {line_number}: the line has a control character")
+  })
+}
