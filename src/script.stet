@@ -49,6 +49,13 @@ pub table Problem | message: Str {
 pub data BadLine { line_number: Int, problem: Problem }
 
 pub fn parse(text: Str) -> Script {
+  // No control character gets through, other than a tab or the end of a line.
+  claim if succeeds {
+    every line in text.trim_prefix("\u{FEFF}").lines() {
+      line.chars.all(c => c == '\t' or not c.is_unsafe_to_print())
+    }
+  }
+
   var names = List<Text>(), cues = List<Cue>(), line_numbers = List<Int>()
   for index, raw_line in text.trim_prefix("\u{FEFF}").lines() {
     line = raw_line.replace("\t", " ").trim()

@@ -69,25 +69,45 @@ test "a comment can't hide a report behind a stray line break" {
   expect refusal("devices ann\n# Second half\r45:00 ann report Goal\n") == (2, :unprintable)
 }
 
-test "a control character or a line separator is refused inside any kind of line" {
-  lines: List<Text> = [
-    "# First",
-    "devices ann",
-    "# Second",
-    "0:01 ann report Goal",
-    "0:02 ann crash",
-  ]
+const every_kind_of_line: List<Text> = [
+  "# First",
+  "",
+  "devices ann",
+  " # Second ",
+  "0:01 ann report Goal",
+  " \t",
+  "0:02 ann crash",
+]
+
+test "a control character or a line separator is refused anywhere in any kind of line" {
+  opening = each("", "\u{FEFF}")
+  line_end = each("\n", "\r\n")
+  has_last_line_end = each(false, true)
   for code in 0..=0x2029 {
     if code is not (0..=8 | 0x0B..=0x1F | 0x7F..=0x9F | 0x2028 | 0x2029) { continue }
     control = Char.of(u32(code)) else panic("it's a character")
-    for index, line in lines {
-      for at in 1..line.size {
-        var damaged = copy lines
+    for index, line in every_kind_of_line {
+      for at in 0..=line.size {
+        var damaged = copy every_kind_of_line
+        if has_last_line_end { damaged.push("") }
         damaged[index].insert(at, "{control}")
-        expect refusal(damaged.join("\n")) == (index + 1, :unprintable)
+        text = "{opening}{damaged.join(line_end)}"
+
+        // A carriage return directly before a line feed is part of the line's end.
+        is_line_end =
+          control == '\r' and at == line.size and line_end == "\n" and index < damaged.size - 1
+        expect refusal(text) == if is_line_end { none } else { (index + 1, :unprintable) }
       }
     }
   }
+}
+
+test "tabs and spaces at either end of any line change nothing" {
+  opening = each("", "\u{FEFF}")
+  line_end = each("\n", "\r\n")
+  gap = each("\t", " ", "\t \t")
+  padded = every_kind_of_line.map(line => "{gap}{line}{gap}").join(line_end)
+  expect parse("{opening}{padded}") == parse(every_kind_of_line.join("\n"))
 }
 
 // The words that a devices line might have, in the order of their bytes.
