@@ -40,8 +40,10 @@ None.
 - A random crash strikes after a message is saved and before it's answered. Its chance is for each
   message, so a larger cluster crashes more often, and takes longer to finish.
 - Script lines may be in any order of time. Those with the same time happen in the order written.
-- A name is one word. A tab counts as a space, and any other control character is refused, even in a
-  comment. A no-break space or another Unicode space is part of a word, and doesn't end it.
+- A tab counts as a space. Any other control character is refused anywhere in a line, even at either end,
+  in a comment or with nothing else. So is a carriage return that isn't directly before a line feed.
+  CR LF line ends and an opening byte-order mark are accepted.
+- A name is one word. A no-break space or another Unicode space is part of a word, and doesn't end it.
 - A `devices` line with several problems is refused for the first of these: a control character, no
   `devices` or no names, a name that begins with `#`, more than 100 names, a repeated name.
 - A wait is announced once the same report has waited for four resends, which is about 2 seconds,

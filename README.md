@@ -184,11 +184,12 @@ That a run ignores just the marked lines is only tested.
 **Scripts** (src/script.stet and src/simulation.stet)
 - An accepted script has from 1 to 100 devices, none of whose names begins with `#`, and its events are
   put in order of time.
+- No line of an accepted script has a control character other than a tab, apart from its LF or CR LF.
 - The names are exactly the words in the rest of the `devices` line, and a run has one device for each.
 - The search for a bad correction finds just the first that doesn't name exactly one earlier report.
 
 The rest of reading a script is only tested: finding the `devices` line and where its names begin,
-keeping ties in the order written, which scripts are refused, and the line and reason given.
+keeping ties in the order written, which other scripts are refused, and the line and reason given.
 
 **Where the proofs stop.** They take the simulated disk as it is: a write is all or nothing, and is
 never lost. Messages aren't corrupted or forged, and memory doesn't run out. They cover what each

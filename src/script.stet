@@ -58,9 +58,10 @@ pub fn parse(text: Str) -> Script {
 
   var names = List<Text>(), cues = List<Cue>(), line_numbers = List<Int>()
   for index, raw_line in text.trim_prefix("\u{FEFF}").lines() {
-    line = raw_line.replace("\t", " ").trim()
     {
-      if line.chars.any(c => c.is_unsafe_to_print()) { fail Problem.unprintable }
+      // This comes first, since trim would drop a form feed or a carriage return.
+      if raw_line.chars.any(c => c != '\t' and c.is_unsafe_to_print()) { fail Problem.unprintable }
+      line = raw_line.replace("\t", " ").trim()
       if line.is_empty() or line.starts_with("#") { continue }
       if names.is_empty() {
         names = parse_names(line)
