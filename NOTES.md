@@ -28,6 +28,9 @@ None.
 13. Without `--double-tap`, the same script, options and seed give the same output and exit code as
     before there was such an option.
 
+Rules 11 and 13 give way to the rules on which amendment stands, who is named in `Held up by`, lost output
+and control characters. Those apply to every run.
+
 ## Other rules that a user would notice
 - An author acknowledges its own report by a later message, such as the one that carries it.
 - What a device acknowledged before it went silent may be released, once nothing earlier can be on its

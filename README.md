@@ -22,6 +22,9 @@ The last one never finishes, because a device doesn't come back. It ends like th
 
     Held up by video (down).
 
+The run would finish if every device in `Held up by` were on and connected, messages got through, and
+nothing else failed.
+
 `7/assistant` is a report's stamp and author. Time is simulated, and the same seed gives the same run.
 A run ends when nothing is left to do, or `--overtime` after the script's last event. It exits with 0
 if every report that wasn't ignored was released everywhere, 1 if any is still waiting, and 2 for a bad
@@ -209,10 +212,10 @@ printed or the exit code. Outside the devices' rules, they don't rule out a pani
   blamed for a crash.
 - That a report or an amendment carries the time of its line in the script.
 - That kept reports and corrections are each filed once, as soon as they can be and in the order made.
-- That a match without corrections runs as it did before there were any.
+- That corrections and the record have no effect on a run that uses neither.
 - That a double tap leaves only its line in the timeline and its count in the summary. Generated matches
   are compared with runs of the same scripts with the double taps struck out.
-- That a run without `--double-tap` is as it was before there was such an option.
+- That a run without `--double-tap` files both taps, and says nothing of double taps.
 - When a run ends.
 - That each option has its own effect, at about the rate that was asked for.
 - Reading a script, the exit code, and what's printed. The record, the summary's reports, and its
