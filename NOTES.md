@@ -4,32 +4,23 @@
 None.
 
 ## Rules that must always hold
-1. Every device releases the same reports in the same order. One log may lag, but never differs.
-2. A log is in order of Lamport stamp, with ties broken by device name, and skips no report.
-3. A released report is never reordered, dropped or repeated, even after a restart.
-4. A report is released only after every other device has acknowledged it with a higher stamp. If a
+1. All logs follow one order: by Lamport stamp, with ties broken by device name. A log may lag, but it
+   never skips, reorders, drops or repeats a report, even after a restart.
+2. A report is released only after every other device has acknowledged it with a higher stamp. If a
    device goes silent, the log waits for it, however long that takes.
-5. A log holds only reports that an official filed, exactly as they were filed.
-6. Once every device is running and messages get through, every correction, and every report that
+3. A log holds only reports that an official filed, exactly as they were filed. A correction comes
+   after the report that it corrects, and leaves that report unchanged.
+4. Once every device is running and messages get through, every correction, and every report that
    wasn't ignored, is released everywhere.
-7. When a log is waiting, the run says who is holding it up. An unfinished run would finish if every
+5. When a log is waiting, the run says who is holding it up. An unfinished run would finish if every
    device in `Held up by` were on and connected, messages got through, and nothing else failed.
-8. A script that is accepted runs with exactly the devices that it names: at most 100, and none
+6. A script that is accepted runs with exactly the devices that it names: at most 100, and none
    whose name begins with `#`.
-9. In every log, a correction comes after the report that it corrects, whatever the faults, and that
-   report stays there unchanged.
-10. The record has each original that every device has released exactly once, unless every device has
-    released its withdrawal. It shows each with the latest-made of its amendments that every device has
-    released, and has nothing else.
-11. Corrections and the record change nothing for a run that uses neither: the same script, options
-    and seed give the same output and exit code.
-12. A report is only ever ignored as a double tap of one that its own official made, and that one
-    isn't ignored. A correction never changes whether a report that it doesn't name is ignored.
-13. Without `--double-tap`, the same script, options and seed give the same output and exit code as
-    before there was such an option.
-
-Rules 11 and 13 give way to the rules on which amendment stands, who is named in `Held up by`, lost output
-and control characters. Those apply to every run.
+7. The record has each original that every device has released exactly once, unless every device has
+   released its withdrawal. It shows each with the latest-made of its amendments that every device has
+   released, and has nothing else.
+8. A report is only ever ignored as a double tap of one that its own official made, and that one
+   isn't ignored. A correction never changes whether a report that it doesn't name is ignored.
 
 ## Other rules that a user would notice
 - An author acknowledges its own report by a later message, such as the one that carries it.
