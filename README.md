@@ -171,7 +171,7 @@ That a run ignores just the marked lines is only tested.
   get there is only tested.
 - No message or fault makes a device's rules panic, unless a stamp or a count of messages passes 2^63.
 
-**Blame** (src/holdup.stet and src/summary.stet)
+**Blame** (src/blame.stet, and src/simulation.stet for the last)
 - If a device is on and can't release its next report, someone is always to blame. A silent peer that
   owes it an answer always is.
 - A running device is blamed only if it owes an answer, and no device that's silent or recovering from a

@@ -79,43 +79,6 @@ pub fn Cluster.is_caught_up(self, id: NodeId) -> Bool {
   true
 }
 
-// The peer holds up none of the filed reports that the node has still to release.
-pub spec fn Cluster.is_done_with(self, id: Int, peer: Int) -> Bool {
-  every author in 0..@nodes.size {
-    every report in @filed_by(author) {
-      @log(id).has(report) or not @nodes[id].waits_for(peer, report)
-    }
-  }
-}
-
-// Returns true if the node has a filed report still to release, without the peer's acknowledgment.
-pub fn Cluster.lacks_acknowledgment(self, id: NodeId, peer: NodeId) -> Bool {
-  require id < @nodes.size, peer < @nodes.size
-  claim result == @is_owed_acknowledgment(id, peer)
-
-  if peer == id { return false }
-  latest = @nodes[id].latest[peer]
-  for author, node in @nodes {
-    proof released_counts_what_is_in_the_log(self, id, author)
-
-    // Acknowledging an author's last report acknowledges all those before it.
-    last = node.journal.held[author][@nodes[id].journal.released[author]..].last() else continue
-    if not latest.covers(last) { return true }
-  }
-
-  false
-}
-
-pub spec fn Cluster.is_owed_acknowledgment(self, id: Int, peer: Int) -> Bool {
-  latest = @nodes[id].latest[peer]
-  peer != id and any author in 0..@nodes.size {
-    any report in @filed_by(author) {
-      not @log(id).has(report)
-        and (latest.stamp <= report.stamp or latest.counts[author] <= report.number)
-    }
-  }
-}
-
 // Returns what every node has released. That's the shortest log, which is the start of the others.
 pub fn Cluster.common_log(self) -> [Report] {
   require @nodes.size > 0

@@ -43,21 +43,6 @@ pub proof fn log_waits_for_everyone(cluster: Cluster, id: NodeId, released: Repo
   }
 }
 
-// All that a device with a complete log has filed is on every disk, so only its acknowledgment can
-// still be missing.
-pub proof fn complete_log_owes_only_acknowledgments(cluster: Cluster, id: NodeId) {
-  require id < cluster.nodes.size
-  claim every waiter in 0..cluster.nodes.size {
-    if cluster.has_released_everything(id) and not cluster.is_owed_acknowledgment(waiter, id) {
-      cluster.is_done_with(waiter, id)
-    }
-  }
-
-  if cluster.has_released_everything(id) and cluster.filed_by(id).last() is some(last) {
-    log_waits_for_everyone(cluster, id, last)
-  }
-}
-
 pub proof fn correction_follows_its_original(cluster: Cluster, id: NodeId, position: Size) {
   require id < cluster.nodes.size, position < cluster.log(id).size
   claim if cluster.log(id)[position].content is :amendment(_, target, _) | :withdrawal(target) {

@@ -61,7 +61,7 @@ fn play(match_script: Script, options: Options) -> u8 {
 
   if options.show != :summary { Console.print("") }
   Console.print(summary.describe(run, tally, match_script.names))
-  is_complete = summary.is_complete(run)
+  is_complete = run.is_complete()
   if options.record {
     Console.print("\n{Record(run.cluster).describe(is_complete, match_script.names)}")
   }

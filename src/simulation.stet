@@ -3,7 +3,7 @@
 import ./cluster { Cluster, PacketId }
 import ./double_tap
 import ./faults { Faults }
-import ./holdup { Holdup, Status }
+import ./blame { Holdup, Status }
 import ./node { Message }
 import ./notebook { Notebook }
 import ./report { Content, NodeId, Report }
@@ -146,6 +146,19 @@ pub fn Simulation.step(edit self) -> List<Entry>? {
   replace(edit @entries, [])
 }
 
+// Returns true if every device has released every report that was made and wasn't ignored.
+pub fn Simulation.is_complete(self) -> Bool {
+  claim result == every id, device in @devices {
+    device.notebook.notes.size == 0 and @cluster.has_released_everything(id)
+  }
+
+  for id, device in @devices {
+    if not @cluster.is_caught_up(id) or not device.notebook.notes.is_empty() { return false }
+  }
+
+  true
+}
+
 fn Simulation.play(edit self, cue: Cue) {
   id = cue.device
   match cue.action {
@@ -227,7 +240,7 @@ fn Simulation.ring_timer(edit self, id: NodeId) {
 // Says what the holdup is, once the last announcement has been out of date for long enough. It
 // doesn't wait for the holdup to settle, since it may never do so.
 fn Simulation.announce_wait(edit self, id: NodeId) {
-  current = @holdup_of(id) else return
+  current = blame.holdup_of(self, id) else return
   edit device = @devices[id]
   earlier_resends = if device.awaited == current.report { device.unannounced_resends } else { 0 }
   device.unannounced_resends = if device.announced == current { 0 } else { earlier_resends + 1 }
@@ -237,35 +250,6 @@ fn Simulation.announce_wait(edit self, id: NodeId) {
   device.announced = current
   device.unannounced_resends = 0
   @record(id, :waiting(current))
-}
-
-// The waiter has a report next in line, and this device is to blame for an answer that it needs.
-pub spec fn Simulation.is_blamed_by(self, waiter: Int, id: Int) -> Bool {
-  nodes = @cluster.nodes
-  statuses = @devices.map(device => device.status(@now))
-  0 <= id < nodes.size
-    and nodes[waiter].journal.next_in_line() is some(report)
-    and any peer in 0..nodes.size {
-      holdup.is_to_blame(nodes, statuses, waiter, peer, report, id)
-    }
-}
-
-pub fn Simulation.holdup_of(self, id: NodeId) -> Holdup? {
-  require id < @devices.size
-  claim every other: NodeId {
-    @is_blamed_by(id, other)
-      == (result is some(found) and any (culprit, _) in found.culprits { culprit == other })
-  }
-
-  // Each culprit is given the status that it really has, and the report is the one that waits.
-  claim result?.report == @cluster.nodes[id].journal.next_in_line()
-  claim if result is some(found) {
-    every (culprit, status) in found.culprits {
-      culprit < @devices.size and status == @devices[culprit].status(@now)
-    }
-  }
-
-  holdup.find(@cluster.nodes, @devices.map(device => device.status(@now)), id)
 }
 
 fn Simulation.crash(edit self, id: NodeId, power: Power) {

@@ -2,7 +2,6 @@ import ./faults { Conditions }
 import ./helpers { text_of }
 import ./match_time
 import ./report { Reference }
-import ./summary
 
 const calm = Conditions { loss: 0.0, repeat: 0.0, delay: 1ms, crash: 0.0, downtime: 1ms }
 const stormy = Conditions { loss: 40.0, repeat: 30.0, delay: 2s, crash: 5.0, downtime: 3s }
@@ -396,7 +395,7 @@ test "on a perfect network, messages are only called late while one is really on
     in_flight = simulation.cluster.in_flight
     for waiter, device in simulation.devices {
       if device.power != :on { continue }
-      Holdup { report, obstacles, culprits } = simulation.holdup_of(waiter) else continue
+      Holdup { report, obstacles, culprits } = blame.holdup_of(simulation, waiter) else continue
       for (peer, status) in culprits {
         if status != :running { continue }
 
@@ -429,7 +428,7 @@ test "a missing answer is put down to a restart for 2 seconds, and then to the n
   while simulation.step() is not none {}
 
   culprit: (NodeId, Status) = if is_recovering { (id, :recovering) } else { (1, :running) }
-  expect simulation.holdup_of(0)?.culprits == [culprit]
+  expect blame.holdup_of(simulation, 0)?.culprits == [culprit]
 }
 
 test "a device that's down for a minute is announced, even by one whose radio keeps cutting out" {
@@ -470,7 +469,7 @@ test "in any match, a wait or a cause that lasts 2 seconds is announced, whateve
 
     earlier = replace(edit since, Map())
     if simulation.devices[0].power != :on { continue }
-    wait = simulation.holdup_of(0) else continue
+    wait = blame.holdup_of(simulation, 0) else continue
     var causes = wait.culprits.map(culprit => some(culprit))
     causes.push(none)
     for cause in causes {
@@ -509,7 +508,7 @@ test "in any match, a run ends within a resend of having nothing left to do" (
 
   var is_busy = not simulation.cluster.in_flight.is_empty()
   for id, device in simulation.devices {
-    is_waiting = device.power == :on and simulation.holdup_of(id) is not none
+    is_waiting = device.power == :on and blame.holdup_of(simulation, id) is not none
     if is_waiting or device.power is :rebooting(_) { is_busy = true }
   }
 
@@ -683,7 +682,7 @@ test "wherever a match is cut off, bringing back just those that hold it up fini
     var run = Simulation(match_script, Faults(if is_stormy { stormy } else { calm }, seed), 1m)
     while run.agenda.peek() is some(next) and next.at <= cutoff { _ = run.step() }
 
-    blamed = summary.culprits(run)
+    blamed = blame.culprits(run)
     run.faults = Faults(calm, seed)
     for id in 0..4 {
       // A random crash lasts too, so that only a device that's named comes back.
@@ -695,6 +694,6 @@ test "wherever a match is cut off, bringing back just those that hold it up fini
     }
 
     while run.step() is not none {}
-    expect summary.is_complete(run)
+    expect run.is_complete()
   }
 }

@@ -1,6 +1,6 @@
-// How a run ended: the agreed log, what's still waiting, and who is holding it up.
+// Puts the end of a run into words: the agreed log, what's still waiting, and who is holding it up.
 import unicode
-import ./cluster
+import ./blame
 import ./match_time
 import ./report { NodeId, Report }
 import ./simulation { Happening, Simulation }
@@ -27,23 +27,6 @@ pub fn Tally.add(edit self, happening: Happening) {
   }
 }
 
-// Returns true if every device has released every report that was made and wasn't ignored.
-pub fn is_complete(run: Simulation) -> Bool {
-  claim result == every id, device in run.devices {
-    device.notebook.notes.size == 0 and run.cluster.has_released_everything(id)
-  }
-
-  for id in 0..run.devices.size {
-    if is_behind(run, id) { return false }
-  }
-
-  true
-}
-
-fn is_behind(run: Simulation, id: NodeId) -> Bool {
-  not run.cluster.is_caught_up(id) or not run.devices[id].notebook.notes.is_empty()
-}
-
 pub fn describe(run: Simulation, tally: Tally, names: [Text]) -> Text {
   var text = "The run ended at {match_time.format(run.now)}.\n"
   text.add("Messages: {tally.sent} sent, {tally.lost} lost, {tally.repeated} repeated. ")
@@ -59,12 +42,12 @@ pub fn describe(run: Simulation, tally: Tally, names: [Text]) -> Text {
     text.add("{unicode.format_table([heading] + rows, [:right, :right])}\n")
   }
 
-  if is_complete(run) {
+  if run.is_complete() {
     text.add("Every device released the same {filed_count(run).with_noun("report", "reports")}.")
   } else {
     states = List.filled_by(names.size, id => device_row(run, id, names))
     text.add("{unicode.format_table(states, [])}\n")
-    blamed = culprits(run).map(id => {
+    blamed = blame.culprits(run).map(id => {
       timeline.describe_culprit(names[id], run.devices[id].status(run.now))
     })
 
@@ -72,92 +55,6 @@ pub fn describe(run: Simulation, tally: Tally, names: [Text]) -> Text {
   }
 
   text
-}
-
-spec fn is_silent(run: Simulation, id: Int) -> Bool {
-  run.devices.get(id) is some(device) and (device.power != :on or not device.is_connected)
-}
-
-// The waiter can't finish without this device. It has something left to file, or it lacks the
-// device's acknowledgment of a report, or it's the device itself and has something left to release.
-spec fn depends_on(run: Simulation, waiter: Int, id: Int) -> Bool {
-  run.devices[waiter].notebook.notes.size > 0
-    or run.cluster.is_owed_acknowledgment(waiter, id)
-    or (id == waiter and not run.cluster.has_released_everything(waiter))
-}
-
-// A silent device holds up any log that can't be finished without it. Any device holds up the log
-// of one that's on, if it's to blame for an answer that the next report needs.
-pub spec fn holds_up(run: Simulation, id: Int, waiter: Int) -> Bool {
-  (is_silent(run, id) and depends_on(run, waiter, id))
-    or (run.devices[waiter].power == :on and run.is_blamed_by(waiter, id))
-}
-
-// Returns the devices that keep a log waiting, in order of name.
-pub fn culprits(run: Simulation) -> List<NodeId> {
-  claim every id: NodeId {
-    result.has(id) == any waiter in 0..run.devices.size { holds_up(run, id, waiter) }
-  }
-
-  // The run can do without any silent device that's left out. Its log is complete, nothing more
-  // will be filed, and no log has to wait for it again.
-  claim every id in 0..run.devices.size {
-    if is_silent(run, id) and not result.has(id) {
-      run.cluster.has_released_everything(id) and every waiter, other in run.devices {
-        other.notebook.notes.size == 0 and run.cluster.is_done_with(waiter, id)
-      }
-    }
-  }
-
-  var blamed = Set<NodeId>()
-  for waiter in 0..run.devices.size {
-    invariant every id: NodeId {
-      blamed.has(id) == any done in 0..waiter { holds_up(run, id, done) }
-    }
-
-    blamed.extend(culprits_for(run, waiter))
-  }
-
-  prove every id in 0..run.devices.size {
-    if is_silent(run, id) and not blamed.has(id) {
-      every waiter in 0..run.devices.size { run.cluster.is_done_with(waiter, id) }
-    }
-  } by {
-    cluster.complete_log_owes_only_acknowledgments(run.cluster, id)
-  }
-
-  blamed.keys().sorted()
-}
-
-fn culprits_for(run: Simulation, waiter: NodeId) -> List<NodeId> {
-  claim every id: NodeId { result.has(id) == holds_up(run, id, waiter) }
-
-  device = run.devices[waiter]
-  var blamed = List<NodeId>()
-  if device.power == :on and run.holdup_of(waiter) is some(holdup) {
-    blamed = holdup.culprits.map(((id, _)) => id)
-  }
-
-  for id in 0..run.devices.size {
-    invariant every other: NodeId {
-      blamed.has(other)
-        == ((other < id and is_silent(run, other) and depends_on(run, waiter, other))
-          or (device.power == :on and run.is_blamed_by(waiter, other)))
-    }
-
-    if not run.devices[id].is_reachable() and is_needed_by(run, waiter, id) { blamed.push(id) }
-  }
-
-  blamed
-}
-
-fn is_needed_by(run: Simulation, waiter: NodeId, id: NodeId) -> Bool {
-  claim result == depends_on(run, waiter, id)
-
-  if id == waiter { return is_behind(run, waiter) }
-
-  // Every device will have to acknowledge what's still to be filed.
-  not run.devices[waiter].notebook.notes.is_empty() or run.cluster.lacks_acknowledgment(waiter, id)
 }
 
 fn filed_count(run: Simulation) -> Int {
@@ -198,7 +95,7 @@ fn report_row(position: Str, report: Report, released_by: Str, names: [Text]) ->
 
 fn device_row(run: Simulation, id: NodeId, names: [Text]) -> List<Text> {
   device = run.devices[id]
-  state = if device.power == :on and run.holdup_of(id) is some(holdup) {
+  state = if device.power == :on and blame.holdup_of(run, id) is some(holdup) {
     timeline.describe_holdup(holdup, names)
   } else {
     "is {device.status(run.now).label}"

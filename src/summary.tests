@@ -1,5 +1,5 @@
+import ./blame { Holdup }
 import ./faults { Conditions, Faults }
-import ./holdup { Holdup }
 import ./record { Record, Row }
 import ./report { Content, Reference }
 import ./script
@@ -10,67 +10,6 @@ type Verb = report | crash | restart | disconnect | reconnect
 
 // The cues are a few milliseconds apart, so they catch messages in flight.
 data Line { ms: u8, official: Official, verb: Verb }
-
-// Plays the cues on three devices and a perfect network, and names those that are blamed.
-fn blamed_after(cues: Str) -> List<Str> {
-  calm = Conditions { loss: 0.0, repeat: 0.0, delay: 1ms, crash: 0.0, downtime: 1ms }
-  text = "devices ann bob cy\n" + cues.replace("; ", "\n")
-  var run = Simulation(script.parse(text), Faults(calm, 1), 30s)
-  while run.step() is not none {}
-
-  expect culprits(run).is_empty() == is_complete(run)
-  culprits(run).map(id => Official.all[id].name)
-}
-
-test "a silent device that holds nothing up isn't blamed" {
-  leave = each("crash", "disconnect")
-  expect blamed_after("0:01 ann report foul; 0:02 cy {leave}") == []
-
-  // Ann has Cy's acknowledgment, but not Bob's. Cy leaves after releasing the report.
-  waiting = "0:00 bob disconnect; 0:01 cy report foul; 0:02 ann disconnect; 0:03 bob reconnect"
-  expect blamed_after("{waiting}; 0:05 cy {leave}") == ["ann"]
-
-  // She only needs Cy again if a crash makes her forget that acknowledgment.
-  expect blamed_after("{waiting}; 0:05 cy {leave}; 0:06 ann crash") == ["ann", "cy"]
-}
-
-test "a silent device is blamed if one that's down will need its answer" {
-  leave = each("crash", "disconnect")
-
-  // Bob's official has a report that can't be filed yet, and Cy will have to acknowledge it.
-  expect blamed_after("0:01 ann report foul; 0:02 cy {leave}; 0:03 bob crash; 0:04 bob report goal")
-    == ["bob", "cy"]
-
-  // Bob crashes before the acknowledgments reach him, and Cy leaves after releasing the report.
-  expect blamed_after("0:01 bob report foul; 0:01.002 bob crash; 0:02 cy {leave}") == ["bob", "cy"]
-}
-
-test "a silent device is blamed for an answer that only a later report needs" {
-  // Ann has Cy's acknowledgment of the foul, which is next in line, but not of the goal.
-  waiting = "0:00 bob disconnect; 0:01 cy report foul; 0:02 ann disconnect; 0:03 bob reconnect"
-  expect blamed_after("{waiting}; 0:02.001 cy report goal; 0:05 cy crash") == ["ann", "cy"]
-}
-
-test "a silent device with a complete log is blamed once its answer is needed" {
-  leave = each("crash", "disconnect")
-  expect blamed_after("0:01 cy report foul; 0:01.002 cy crash; 0:02 ann {leave}; 0:03 cy restart")
-    == ["ann"]
-}
-
-test "every silent device that's behind is blamed, in order of name" {
-  expect blamed_after("0:01 cy crash; 0:02 ann disconnect; 0:03 bob report foul") == ["ann", "cy"]
-  expect blamed_after("0:01 cy crash; 0:02 ann disconnect; 0:03 ann report foul") == ["ann", "cy"]
-
-  // Ann is only waiting for Cy, and Bob is behind only with his own log.
-  expect blamed_after("0:01 cy crash; 0:02 ann report foul; 0:03 bob crash") == ["bob", "cy"]
-}
-
-test "a kept correction is something left to file, so its device is blamed if it's silent" {
-  kept = "0:01 bob crash; 0:02 bob report foul; 0:03 ann withdraw bob 0:02"
-  expect blamed_after(kept) == ["bob"]
-  expect blamed_after("{kept}; 0:04 ann {each("crash", "disconnect")}") == ["ann", "bob"]
-  expect blamed_after("0:01 bob report foul; 0:02 ann crash; 0:03 ann withdraw bob 0:01") == ["ann"]
-}
 
 test "a run that doesn't finish blames someone, and only devices that were left silent" (
   lines: List<Line>,
@@ -96,12 +35,14 @@ test "a run that doesn't finish blames someone, and only devices that were left 
     }
   }
 
-  expect culprits(run).is_empty() == is_complete(run)
-  expect culprits(run).all(id => is_down[id] or is_cut_off[id])
+  expect blame.culprits(run).is_empty() == run.is_complete()
+  expect blame.culprits(run).all(id => is_down[id] or is_cut_off[id])
 
   // Each wait that has lasted was also announced as the run went on.
   for id in 0..3 {
-    if not is_down[id] and run.holdup_of(id) is some(holdup) { expect announced[id] == holdup }
+    if not is_down[id] and blame.holdup_of(run, id) is some(holdup) {
+      expect announced[id] == holdup
+    }
   }
 }
 
@@ -226,7 +167,7 @@ test "wherever a run is cut off, its summary and its record agree with its timel
   expect Record(run.cluster) == spectator.record(amended_at)
 
   is_finished = spectator.released.size == 3 * made_count
-  expect is_complete(run) == is_finished and culprits(run).is_empty() == is_finished
+  expect run.is_complete() == is_finished and blame.culprits(run).is_empty() == is_finished
   if is_finished { return }
   for id, name in names {
     start = "{name} released {spectator.released.count(release => release.0 == id)} "

@@ -1,6 +1,6 @@
 // Puts what happens in a run into words. `names` has each device's name, by id.
 import unicode
-import ./holdup { Holdup, Status }
+import ./blame { Holdup, Status }
 import ./match_time
 import ./node { Message, Obstacle }
 import ./report { Content, Reference, Report }

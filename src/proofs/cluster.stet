@@ -155,7 +155,7 @@ proof fn logs_agree_up_to(cluster: Cluster, a: NodeId, b: NodeId, size: Int) {
   log_skips_nothing(cluster, b, in_b, in_a)
 }
 
-proof fn released_counts_what_is_in_the_log(cluster: Cluster, id: NodeId, author: NodeId) {
+pub proof fn released_counts_what_is_in_the_log(cluster: Cluster, id: NodeId, author: NodeId) {
   require id < cluster.nodes.size, author < cluster.nodes.size
   claim every number, report in cluster.filed_by(author) {
     cluster.log(id).has(report) == (number < cluster.nodes[id].journal.released[author])

@@ -1,0 +1,99 @@
+import ./faults { Conditions, Faults }
+import ./helpers { original }
+import ./script
+
+// Node 2 files a report, which reaches node 0 and not node 1.
+fn half_delivered() -> List<Node> {
+  var cluster = Cluster(3)
+  cluster.file(2, original("foul"))
+  cluster.deliver(cluster.send_next(2) else panic("node 0 is due a message"))
+  cluster.nodes
+}
+
+fn blamed_for_half_delivered(statuses: [Status], waiter: NodeId) -> List<(NodeId, Status)>? {
+  find(half_delivered(), statuses, waiter)?.culprits
+}
+
+test "a peer that can't acknowledge what its silent author never delivered isn't blamed" {
+  holdup = find(half_delivered(), [:running, :running, :down], 0) else panic("node 0 is waiting")
+  expect holdup.obstacles == [(1, :not_acknowledged)] and holdup.culprits == [(2, :down)]
+}
+
+test blamed_for_half_delivered {
+  [:running, :running, :running], 0       => [(1, :running)]
+  [:running, :down, :running], 0          => [(1, :down)]
+  [:running, :disconnected, :down], 0     => [(1, :disconnected), (2, :down)]
+  [:running, :running, :disconnected], 2  => [(2, :disconnected)]
+  [:recovering, :running, :running], 0    => [(0, :recovering)]
+  [:running, :recovering, :recovering], 0 => [(1, :recovering), (2, :recovering)]
+  [:recovering, :down, :running], 0       => [(1, :down)]
+  [:running, :running, :down], 1          => none
+}
+
+test "a peer that has the report is blamed for its own answer, even if the author is down" {
+  var cluster = Cluster(3)
+  cluster.file(2, original("foul"))
+  while cluster.send_next(2) is some(packet) { cluster.deliver(packet) }
+  expect find(cluster.nodes, [:running, :running, :down], 0)?.culprits == [(1, :running)]
+}
+
+// Plays the cues on three devices and a perfect network, and names those that are blamed.
+fn blamed_after(cues: Str) -> List<Str> {
+  calm = Conditions { loss: 0.0, repeat: 0.0, delay: 1ms, crash: 0.0, downtime: 1ms }
+  text = "devices ann bob cy\n" + cues.replace("; ", "\n")
+  var run = Simulation(script.parse(text), Faults(calm, 1), 30s)
+  while run.step() is not none {}
+
+  expect culprits(run).is_empty() == run.is_complete()
+  culprits(run).map(id => ["ann", "bob", "cy"][id])
+}
+
+test "a silent device that holds nothing up isn't blamed" {
+  leave = each("crash", "disconnect")
+  expect blamed_after("0:01 ann report foul; 0:02 cy {leave}") == []
+
+  // Ann has Cy's acknowledgment, but not Bob's. Cy leaves after releasing the report.
+  waiting = "0:00 bob disconnect; 0:01 cy report foul; 0:02 ann disconnect; 0:03 bob reconnect"
+  expect blamed_after("{waiting}; 0:05 cy {leave}") == ["ann"]
+
+  // She only needs Cy again if a crash makes her forget that acknowledgment.
+  expect blamed_after("{waiting}; 0:05 cy {leave}; 0:06 ann crash") == ["ann", "cy"]
+}
+
+test "a silent device is blamed if one that's down will need its answer" {
+  leave = each("crash", "disconnect")
+
+  // Bob's official has a report that can't be filed yet, and Cy will have to acknowledge it.
+  expect blamed_after("0:01 ann report foul; 0:02 cy {leave}; 0:03 bob crash; 0:04 bob report goal")
+    == ["bob", "cy"]
+
+  // Bob crashes before the acknowledgments reach him, and Cy leaves after releasing the report.
+  expect blamed_after("0:01 bob report foul; 0:01.002 bob crash; 0:02 cy {leave}") == ["bob", "cy"]
+}
+
+test "a silent device is blamed for an answer that only a later report needs" {
+  // Ann has Cy's acknowledgment of the foul, which is next in line, but not of the goal.
+  waiting = "0:00 bob disconnect; 0:01 cy report foul; 0:02 ann disconnect; 0:03 bob reconnect"
+  expect blamed_after("{waiting}; 0:02.001 cy report goal; 0:05 cy crash") == ["ann", "cy"]
+}
+
+test "a silent device with a complete log is blamed once its answer is needed" {
+  leave = each("crash", "disconnect")
+  expect blamed_after("0:01 cy report foul; 0:01.002 cy crash; 0:02 ann {leave}; 0:03 cy restart")
+    == ["ann"]
+}
+
+test "every silent device that's behind is blamed, in order of name" {
+  expect blamed_after("0:01 cy crash; 0:02 ann disconnect; 0:03 bob report foul") == ["ann", "cy"]
+  expect blamed_after("0:01 cy crash; 0:02 ann disconnect; 0:03 ann report foul") == ["ann", "cy"]
+
+  // Ann is only waiting for Cy, and Bob is behind only with his own log.
+  expect blamed_after("0:01 cy crash; 0:02 ann report foul; 0:03 bob crash") == ["bob", "cy"]
+}
+
+test "a kept correction is something left to file, so its device is blamed if it's silent" {
+  kept = "0:01 bob crash; 0:02 bob report foul; 0:03 ann withdraw bob 0:02"
+  expect blamed_after(kept) == ["bob"]
+  expect blamed_after("{kept}; 0:04 ann {each("crash", "disconnect")}") == ["ann", "bob"]
+  expect blamed_after("0:01 bob report foul; 0:02 ann crash; 0:03 ann withdraw bob 0:01") == ["ann"]
+}
