@@ -1,5 +1,11 @@
-// Works out who is keeping a log waiting. It sees every device, as no node can, so it can look past
-// the peer that hasn't answered to the one that's really silent.
+// Works out who is to blame when a log waits. It sees every device, as no node can, so it can look
+// past the peer that hasn't answered to the one that's really silent. There are two questions:
+//
+// - `holdup_of`: who is one device waiting for, to release its next report?
+// - `culprits`: who holds up the whole run? That's all who are waited for, and any silent device
+//   that will be needed later.
+//
+// A function's spec is just above it. The code never calls one, so that a slip can't change both.
 import ./cluster { Cluster, log_waits_for_everyone, released_counts_what_is_in_the_log }
 import ./node { Node, Obstacle }
 import ./report { NodeId, Report }
@@ -21,15 +27,16 @@ pub data Holdup {
 }
 
 // The peer can't give the waiter its answer about the report unless this device is running.
-pub spec fn is_needed(nodes: [Node], waiter: Int, peer: Int, report: Report, id: Int) -> Bool {
+spec fn answer_relies_on(nodes: [Node], waiter: Int, peer: Int, report: Report, id: Int) -> Bool {
   id == waiter
     or id == peer
     or (id == report.author and nodes[peer].journal.held[report.author].size <= report.number)
 }
 
-// A missing answer is blamed on the silent devices that it needs. Failing that, it's blamed on
-// those that are recovering, and failing that, on the peer that owes it.
-pub spec fn is_to_blame(
+// The spec of `find_holdup`. A missing answer is blamed on the silent devices that it relies on.
+// Failing that, it's blamed on those that are recovering, and failing that, on the peer that owes
+// it.
+spec fn is_blamed_for_answer(
   nodes: [Node],
   statuses: [Status],
   waiter: Int,
@@ -38,22 +45,22 @@ pub spec fn is_to_blame(
   id: Int,
 ) -> Bool {
   nodes[waiter].waits_for(peer, report)
-    and is_needed(nodes, waiter, peer, report, id)
+    and answer_relies_on(nodes, waiter, peer, report, id)
     and match statuses[id] {
       :disconnected | :down => true
       :recovering => every other in 0..nodes.size {
-        if is_needed(nodes, waiter, peer, report, other) {
+        if answer_relies_on(nodes, waiter, peer, report, other) {
           statuses[other] is :running | :recovering
         }
       }
       :running => id == peer and every other in 0..nodes.size {
-        if is_needed(nodes, waiter, peer, report, other) { statuses[other] == :running }
+        if answer_relies_on(nodes, waiter, peer, report, other) { statuses[other] == :running }
       }
     }
 }
 
 // Returns none if this node has no report waiting.
-pub fn find(nodes: [Node], statuses: [Status], waiter: NodeId) -> Holdup? {
+fn find_holdup(nodes: [Node], statuses: [Status], waiter: NodeId) -> Holdup? {
   proved require waiter < nodes.size and statuses.size == nodes.size
   proved require every node in nodes { node.latest.size == nodes.size }
   claim result?.report == nodes[waiter].journal.next_in_line()
@@ -61,7 +68,7 @@ pub fn find(nodes: [Node], statuses: [Status], waiter: NodeId) -> Holdup? {
     (every (id, status) in holdup.culprits { statuses.get(id) == status })
       and every id, status in statuses {
         holdup.culprits.has((id, status)) == any peer in 0..nodes.size {
-          is_to_blame(nodes, statuses, waiter, peer, holdup.report, id)
+          is_blamed_for_answer(nodes, statuses, waiter, peer, holdup.report, id)
         }
       }
   }
@@ -88,8 +95,9 @@ pub fn find(nodes: [Node], statuses: [Status], waiter: NodeId) -> Holdup? {
   var obstacles = List<(NodeId, Obstacle)>(), is_blamed = List.filled(nodes.size, false)
   for peer, node in nodes {
     invariant every id in 0..nodes.size {
-      is_blamed[id]
-        == any done in 0..peer { is_to_blame(nodes, statuses, waiter, done, report, id) }
+      is_blamed[id] == any done in 0..peer {
+        is_blamed_for_answer(nodes, statuses, waiter, done, report, id)
+      }
     }
 
     obstacle = nodes[waiter].obstacle(peer, report) else continue
@@ -120,57 +128,57 @@ pub fn find(nodes: [Node], statuses: [Status], waiter: NodeId) -> Holdup? {
   Holdup { report, obstacles, culprits }
 }
 
-// The waiter has a report next in line, and this device is to blame for an answer that it needs.
-spec fn is_blamed_by(run: Simulation, waiter: Int, id: Int) -> Bool {
+// The spec of `holdup_of`. The waiter is on and has a report next in line, and this device is to
+// blame for an answer that the report needs.
+spec fn is_waiting_for(run: Simulation, waiter: Int, id: Int) -> Bool {
   nodes = run.cluster.nodes
   statuses = run.devices.map(device => device.status(run.now))
   0 <= id < nodes.size
+    and run.devices[waiter].power == :on
     and nodes[waiter].journal.next_in_line() is some(report)
-    and any peer in 0..nodes.size { is_to_blame(nodes, statuses, waiter, peer, report, id) }
+    and any peer in 0..nodes.size {
+      is_blamed_for_answer(nodes, statuses, waiter, peer, report, id)
+    }
 }
 
-pub fn holdup_of(run: Simulation, id: NodeId) -> Holdup? {
-  require id < run.devices.size
-  claim every other: NodeId {
-    is_blamed_by(run, id, other)
-      == (result is some(found) and any (culprit, _) in found.culprits { culprit == other })
+// Returns none if the device has no report waiting, or is down, and so isn't waiting for anyone.
+pub fn holdup_of(run: Simulation, waiter: NodeId) -> Holdup? {
+  require waiter < run.devices.size
+  claim every id: NodeId {
+    is_waiting_for(run, waiter, id)
+      == (result is some(holdup) and any (culprit, _) in holdup.culprits { culprit == id })
   }
 
-  // Each culprit is given the status that it really has, and the report is the one that waits.
-  claim result?.report == run.cluster.nodes[id].journal.next_in_line()
-  claim if result is some(found) {
-    every (culprit, status) in found.culprits {
+  // The report is the one that waits, and each culprit is given the status that it really has.
+  claim if run.devices[waiter].power == :on {
+    result?.report == run.cluster.nodes[waiter].journal.next_in_line()
+  } else {
+    result is none
+  }
+
+  claim if result is some(holdup) {
+    every (culprit, status) in holdup.culprits {
       culprit < run.devices.size and status == run.devices[culprit].status(run.now)
     }
   }
 
-  find(run.cluster.nodes, run.devices.map(device => device.status(run.now)), id)
+  if run.devices[waiter].power != :on { return none }
+  find_holdup(run.cluster.nodes, run.devices.map(device => device.status(run.now)), waiter)
 }
 
 spec fn is_silent(run: Simulation, id: Int) -> Bool {
   run.devices.get(id) is some(device) and (device.power != :on or not device.is_connected)
 }
 
-// The waiter can't finish without this device. It has something left to file, or it lacks the
-// device's acknowledgment of a report, or it's the device itself and has something left to release.
-spec fn depends_on(run: Simulation, waiter: Int, id: Int) -> Bool {
-  run.devices[waiter].notebook.notes.size > 0
-    or is_owed_acknowledgment(run.cluster, waiter, id)
-    or (id == waiter and not run.cluster.has_released_everything(waiter))
+// The spec of `culprits`.
+spec fn is_culprit(run: Simulation, id: Int) -> Bool {
+  (any waiter in 0..run.devices.size { is_waiting_for(run, waiter, id) })
+    or (is_silent(run, id) and is_needed_to_finish_spec(run, id))
 }
 
-// A silent device holds up any log that can't be finished without it. Any device holds up the log
-// of one that's on, if it's to blame for an answer that the next report needs.
-spec fn holds_up(run: Simulation, id: Int, waiter: Int) -> Bool {
-  (is_silent(run, id) and depends_on(run, waiter, id))
-    or (run.devices[waiter].power == :on and is_blamed_by(run, waiter, id))
-}
-
-// Returns the devices that keep a log waiting, in order of name.
+// Returns the devices for `Held up by`, in order of name.
 pub fn culprits(run: Simulation) -> List<NodeId> {
-  claim every id: NodeId {
-    result.has(id) == any waiter in 0..run.devices.size { holds_up(run, id, waiter) }
-  }
+  claim every id: NodeId { result.has(id) == is_culprit(run, id) }
 
   // The run can do without any silent device that's left out. Its log is complete, nothing more
   // will be filed, and no log has to wait for it again.
@@ -185,10 +193,21 @@ pub fn culprits(run: Simulation) -> List<NodeId> {
   var blamed = Set<NodeId>()
   for waiter in 0..run.devices.size {
     invariant every id: NodeId {
-      blamed.has(id) == any done in 0..waiter { holds_up(run, id, done) }
+      blamed.has(id) == any done in 0..waiter { is_waiting_for(run, done, id) }
     }
 
-    blamed.extend(culprits_for(run, waiter))
+    holdup = holdup_of(run, waiter) else continue
+    blamed.extend(holdup.culprits.map(((id, _)) => id))
+  }
+
+  for id, device in run.devices {
+    invariant every other: NodeId {
+      blamed.has(other)
+        == ((any waiter in 0..run.devices.size { is_waiting_for(run, waiter, other) })
+          or (other < id and is_silent(run, other) and is_needed_to_finish_spec(run, other)))
+    }
+
+    if not device.is_reachable() and is_needed_to_finish(run, id) { blamed.add(id) }
   }
 
   prove every id in 0..run.devices.size {
@@ -202,75 +221,66 @@ pub fn culprits(run: Simulation) -> List<NodeId> {
   blamed.keys().sorted()
 }
 
-fn culprits_for(run: Simulation, waiter: NodeId) -> List<NodeId> {
-  claim every id: NodeId { result.has(id) == holds_up(run, id, waiter) }
+// The spec of `is_needed_to_finish`. The device has something left to release, or any official has
+// something left to file, or another device lacks its acknowledgment of a report.
+spec fn is_needed_to_finish_spec(run: Simulation, id: Int) -> Bool {
+  not run.cluster.has_released_everything(id) or any waiter in 0..run.devices.size {
+    run.devices[waiter].notebook.notes.size > 0
+      or lacks_acknowledgment_spec(run.cluster, waiter, id)
+  }
+}
 
-  device = run.devices[waiter]
-  var blamed = List<NodeId>()
-  if device.power == :on and holdup_of(run, waiter) is some(holdup) {
-    blamed = holdup.culprits.map(((id, _)) => id)
+fn is_needed_to_finish(run: Simulation, id: NodeId) -> Bool {
+  require id < run.devices.size
+  claim result == is_needed_to_finish_spec(run, id)
+
+  // Only the device itself can complete its own log.
+  if not run.cluster.is_caught_up(id) { return true }
+  for waiter, device in run.devices {
+    // Every device will have to release what's still to be filed.
+    if not device.notebook.notes.is_empty() { return true }
+    if lacks_acknowledgment(run.cluster, waiter, id) { return true }
   }
 
-  for id in 0..run.devices.size {
-    invariant every other: NodeId {
-      blamed.has(other)
-        == ((other < id and is_silent(run, other) and depends_on(run, waiter, other))
-          or (device.power == :on and is_blamed_by(run, waiter, other)))
-    }
-
-    if not run.devices[id].is_reachable() and is_needed_by(run, waiter, id) { blamed.push(id) }
-  }
-
-  blamed
+  false
 }
 
-fn is_needed_by(run: Simulation, waiter: NodeId, id: NodeId) -> Bool {
-  claim result == depends_on(run, waiter, id)
-
-  if id == waiter { return is_behind(run, waiter) }
-
-  // Every device will have to acknowledge what's still to be filed.
-  not run.devices[waiter].notebook.notes.is_empty() or lacks_acknowledgment(run.cluster, waiter, id)
-}
-
-fn is_behind(run: Simulation, id: NodeId) -> Bool {
-  not run.cluster.is_caught_up(id) or not run.devices[id].notebook.notes.is_empty()
-}
-
-// The peer holds up none of the filed reports that the node has still to release.
-spec fn is_done_with(cluster: Cluster, id: Int, peer: Int) -> Bool {
-  every author in 0..cluster.nodes.size {
-    every report in cluster.filed_by(author) {
-      cluster.log(id).has(report) or not cluster.nodes[id].waits_for(peer, report)
+// The spec of `lacks_acknowledgment`. The waiter has a filed report still to release, without the
+// peer's acknowledgment.
+spec fn lacks_acknowledgment_spec(cluster: Cluster, waiter: Int, peer: Int) -> Bool {
+  latest = cluster.nodes[waiter].latest[peer]
+  peer != waiter and any author in 0..cluster.nodes.size {
+    any report in cluster.filed_by(author) {
+      not cluster.log(waiter).has(report)
+        and (latest.stamp <= report.stamp or latest.counts[author] <= report.number)
     }
   }
 }
 
-// Returns true if the node has a filed report still to release, without the peer's acknowledgment.
-fn lacks_acknowledgment(cluster: Cluster, id: NodeId, peer: NodeId) -> Bool {
-  require id < cluster.nodes.size, peer < cluster.nodes.size
-  claim result == is_owed_acknowledgment(cluster, id, peer)
+fn lacks_acknowledgment(cluster: Cluster, waiter: NodeId, peer: NodeId) -> Bool {
+  require waiter < cluster.nodes.size, peer < cluster.nodes.size
+  claim result == lacks_acknowledgment_spec(cluster, waiter, peer)
 
-  if peer == id { return false }
-  latest = cluster.nodes[id].latest[peer]
+  // A device needs no acknowledgment from itself.
+  if peer == waiter { return false }
+  latest = cluster.nodes[waiter].latest[peer]
+  released = cluster.nodes[waiter].journal.released
   for author, node in cluster.nodes {
-    proof released_counts_what_is_in_the_log(cluster, id, author)
+    proof released_counts_what_is_in_the_log(cluster, waiter, author)
 
     // Acknowledging an author's last report acknowledges all those before it.
-    last =
-      node.journal.held[author][cluster.nodes[id].journal.released[author]..].last() else continue
+    last = node.journal.held[author][released[author]..].last() else continue
     if not latest.covers(last) { return true }
   }
 
   false
 }
 
-spec fn is_owed_acknowledgment(cluster: Cluster, id: Int, peer: Int) -> Bool {
-  latest = cluster.nodes[id].latest[peer]
-  peer != id and any author in 0..cluster.nodes.size {
-    any report in cluster.filed_by(author) {
-      not cluster.log(id).has(report)
-        and (latest.stamp <= report.stamp or latest.counts[author] <= report.number)
+// The peer holds up none of the filed reports that the waiter has still to release.
+spec fn is_done_with(cluster: Cluster, waiter: Int, peer: Int) -> Bool {
+  every author in 0..cluster.nodes.size {
+    every report in cluster.filed_by(author) {
+      cluster.log(waiter).has(report) or not cluster.nodes[waiter].waits_for(peer, report)
     }
   }
 }
@@ -280,7 +290,7 @@ spec fn is_owed_acknowledgment(cluster: Cluster, id: Int, peer: Int) -> Bool {
 proof fn complete_log_owes_only_acknowledgments(cluster: Cluster, id: NodeId) {
   require id < cluster.nodes.size
   claim every waiter in 0..cluster.nodes.size {
-    if cluster.has_released_everything(id) and not is_owed_acknowledgment(cluster, waiter, id) {
+    if cluster.has_released_everything(id) and not lacks_acknowledgment_spec(cluster, waiter, id) {
       is_done_with(cluster, waiter, id)
     }
   }

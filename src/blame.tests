@@ -11,11 +11,12 @@ fn half_delivered() -> List<Node> {
 }
 
 fn blamed_for_half_delivered(statuses: [Status], waiter: NodeId) -> List<(NodeId, Status)>? {
-  find(half_delivered(), statuses, waiter)?.culprits
+  find_holdup(half_delivered(), statuses, waiter)?.culprits
 }
 
 test "a peer that can't acknowledge what its silent author never delivered isn't blamed" {
-  holdup = find(half_delivered(), [:running, :running, :down], 0) else panic("node 0 is waiting")
+  holdup =
+    find_holdup(half_delivered(), [:running, :running, :down], 0) else panic("node 0 is waiting")
   expect holdup.obstacles == [(1, :not_acknowledged)] and holdup.culprits == [(2, :down)]
 }
 
@@ -34,7 +35,7 @@ test "a peer that has the report is blamed for its own answer, even if the autho
   var cluster = Cluster(3)
   cluster.file(2, original("foul"))
   while cluster.send_next(2) is some(packet) { cluster.deliver(packet) }
-  expect find(cluster.nodes, [:running, :running, :down], 0)?.culprits == [(1, :running)]
+  expect find_holdup(cluster.nodes, [:running, :running, :down], 0)?.culprits == [(1, :running)]
 }
 
 // Plays the cues on three devices and a perfect network, and names those that are blamed.
@@ -96,4 +97,13 @@ test "a kept correction is something left to file, so its device is blamed if it
   expect blamed_after(kept) == ["bob"]
   expect blamed_after("{kept}; 0:04 ann {each("crash", "disconnect")}") == ["ann", "bob"]
   expect blamed_after("0:01 bob report foul; 0:02 ann crash; 0:03 ann withdraw bob 0:01") == ["ann"]
+}
+
+test "a device that's down waits for nobody, though it has a report next in line" {
+  calm = Conditions { loss: 0.0, repeat: 0.0, delay: 1ms, crash: 0.0, downtime: 1ms }
+  text = "devices ann bob\n0:00 bob disconnect\n0:01 ann report foul\n0:02 ann crash"
+  var run = Simulation(script.parse(text), Faults(calm, 1), 30s)
+  while run.step() is not none {}
+
+  expect run.cluster.nodes[0].journal.next_in_line() is not none and holdup_of(run, 0) is none
 }

@@ -393,8 +393,7 @@ test "on a perfect network, messages are only called late while one is really on
     }
 
     in_flight = simulation.cluster.in_flight
-    for waiter, device in simulation.devices {
-      if device.power != :on { continue }
+    for waiter in 0..simulation.devices.size {
       Holdup { report, obstacles, culprits } = blame.holdup_of(simulation, waiter) else continue
       for (peer, status) in culprits {
         if status != :running { continue }
@@ -468,7 +467,6 @@ test "in any match, a wait or a cause that lasts 2 seconds is announced, whateve
     }
 
     earlier = replace(edit since, Map())
-    if simulation.devices[0].power != :on { continue }
     wait = blame.holdup_of(simulation, 0) else continue
     var causes = wait.culprits.map(culprit => some(culprit))
     causes.push(none)
@@ -508,7 +506,7 @@ test "in any match, a run ends within a resend of having nothing left to do" (
 
   var is_busy = not simulation.cluster.in_flight.is_empty()
   for id, device in simulation.devices {
-    is_waiting = device.power == :on and blame.holdup_of(simulation, id) is not none
+    is_waiting = blame.holdup_of(simulation, id) is not none
     if is_waiting or device.power is :rebooting(_) { is_busy = true }
   }
 

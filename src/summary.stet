@@ -94,11 +94,10 @@ fn report_row(position: Str, report: Report, released_by: Str, names: [Text]) ->
 }
 
 fn device_row(run: Simulation, id: NodeId, names: [Text]) -> List<Text> {
-  device = run.devices[id]
-  state = if device.power == :on and blame.holdup_of(run, id) is some(holdup) {
+  state = if blame.holdup_of(run, id) is some(holdup) {
     timeline.describe_holdup(holdup, names)
   } else {
-    "is {device.status(run.now).label}"
+    "is {run.devices[id].status(run.now).label}"
   }
 
   [names[id], "released {run.cluster.nodes[id].journal.log.size}", state]

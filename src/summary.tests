@@ -40,9 +40,7 @@ test "a run that doesn't finish blames someone, and only devices that were left 
 
   // Each wait that has lasted was also announced as the run went on.
   for id in 0..3 {
-    if not is_down[id] and blame.holdup_of(run, id) is some(holdup) {
-      expect announced[id] == holdup
-    }
+    if blame.holdup_of(run, id) is some(holdup) { expect announced[id] == holdup }
   }
 }
 
