@@ -1,3 +1,4 @@
+import ./drawn_matches { DrawnMatch, Line, Official, mended_match }
 import ./faults { Conditions }
 import ./helpers { text_of }
 import ./match_time
@@ -113,58 +114,19 @@ test "each cause of a wait is announced once, when it has lasted about 2 seconds
   expect waits == [(22s, 0, [(1, :down)]), (42s, 0, [(1, :disconnected)])]
 }
 
-type Official = ann | bob | cy | di
-type Verb = report | crash | restart | disconnect | reconnect
-type Lag = Int where 0 <= it <= 40
-data Correction { tenths_later: Lag, official: Official, withdraws: Bool }
-data Line { tenths: u8, official: Official, verb: Verb, reports_too: Bool, correction: Correction? }
-
-fn Line.has_report(self) -> Bool { @verb == :report or @reports_too }
-
-// A script can only correct a report that's alone in having its author and time.
-fn Line.correction_among(self, lines: [Line]) -> Correction? {
-  alike = lines.filter(line => (line.tenths, line.official) == (@tenths, @official))
-  if @has_report() and alike.count(line => line.has_report()) == 1 { @correction } else { none }
-}
-
-fn time_of(tenths: Int) -> Text { "0:{(tenths / 10).zero_pad(2)}.{tenths % 10}" }
-
-// Writes a script in which every device is back by 00:30. Its reports all differ, unless it's given
-// only a few texts to use.
-fn script_of(lines: [Line], text_count: Int? = none) -> Text {
-  var text = "devices ann bob cy di\n"
-  for index, line in lines {
-    start = "{time_of(line.tenths)} {line.official.name}"
-    number = index % (text_count else lines.size)
-    if line.has_report() { text.add("{start} report number {number}\n") }
-    if line.verb != :report { text.add("{start} {line.verb.name}\n") }
-
-    Correction { tenths_later, official, withdraws } = line.correction_among(lines) else continue
-    target = "{line.official.name} {time_of(line.tenths)}"
-    action = if withdraws { "withdraw {target}" } else { "amend {target} amended {index}" }
-    text.add("{time_of(Int(line.tenths) + tenths_later)} {official.name} {action}\n")
-  }
-
-  for official in Official.all {
-    text.add("0:30 {official.name} restart\n0:30 {official.name} reconnect\n")
-  }
-
-  text
-}
-
 test "in any match, each device releases every report once, in the agreed order, and goes quiet" (
   lines: List<Line>,
   seed: u64,
   is_stormy: Bool,
 ) {
-  run = Run(script_of(lines), if is_stormy { stormy } else { calm }, seed)
+  drawn = mended_match(lines)
+  run = Run(drawn.text, if is_stormy { stormy } else { calm }, seed)
   filed = run.entries.filter_map(entry => match entry.happening {
     :filed(report) => some(report)
     else => none
   })
 
-  correction_count = lines.count(line => line.correction_among(lines) is not none)
-  expect filed.size == lines.count(line => line.has_report()) + correction_count
+  expect filed.size == drawn.made_count
   agreed = filed.sorted_by(report => (report.stamp, Official.all[report.author].name))
   for id in 0..4 { expect run.released_by(id) == agreed }
   expect run.simulation.now < 10m and run.simulation.cluster.in_flight.is_empty()
@@ -244,7 +206,7 @@ test "in any match, each copy of a message arrives once, in time, and nothing el
 ) {
   conditions = if is_stormy { stormy } else { calm }
   var on_the_way = List<(Duration, Message)>()
-  for (entry, status) in Run(script_of(lines), conditions, seed).entries_with_status() {
+  for (entry, status) in Run(mended_match(lines).text, conditions, seed).entries_with_status() {
     match entry.happening {
       :sent(message, copies) => {
         expect message.from == entry.device and message.to != entry.device
@@ -323,7 +285,7 @@ test "in any match, a device acts only while it's on, and its stamps follow Lamp
   seed: u64,
   is_stormy: Bool,
 ) {
-  run = Run(script_of(lines), if is_stormy { stormy } else { calm }, seed)
+  run = Run(mended_match(lines).text, if is_stormy { stormy } else { calm }, seed)
   expect run.entries.map(entry => entry.at).is_sorted()
 
   var clocks = [0; 4]
@@ -354,7 +316,7 @@ test "in any match, a release follows an acknowledgment from each peer since the
   is_stormy: Bool,
 ) {
   var heard = List.filled(4, List<Message>())
-  for entry in Run(script_of(lines), if is_stormy { stormy } else { calm }, seed).entries {
+  for entry in Run(mended_match(lines).text, if is_stormy { stormy } else { calm }, seed).entries {
     id = entry.device
     match entry.happening {
       :received(message) => heard[id].push(message)
@@ -380,7 +342,7 @@ test "on a perfect network, messages are only called late while one is really on
   crash: CrashRate,
 ) {
   set_time_limit(120s)
-  text = script_of(lines.filter(line => line.verb != :disconnect))
+  text = mended_match(lines.filter(line => line.verb != :disconnect)).text
   conditions = Conditions { ..calm, crash: F64(crash), downtime: 1s }
   var simulation = Simulation(script.parse(text), Faults(conditions, seed), 10s)
   var received = List<Message>(), offered = Set<(NodeId, NodeId, Int)>()
@@ -451,7 +413,7 @@ test "in any match, a wait or a cause that lasts 2 seconds is announced, whateve
   is_stormy: Bool,
 ) {
   faults = Faults(if is_stormy { stormy } else { calm }, seed)
-  var simulation = Simulation(script.parse(script_of(lines)), faults, 10s)
+  var simulation = Simulation(script.parse(mended_match(lines).text), faults, 10s)
 
   // These are all Ann's. `since` has when her wait began, under none, and when each cause did.
   var announced: Holdup? = none, announced_at = 0s
@@ -492,7 +454,7 @@ test "in any match, a run ends within a resend of having nothing left to do" (
   seed: u64,
   is_abandoned: Bool,
 ) {
-  var text = script_of(lines)
+  var text = mended_match(lines).text
   if is_abandoned {
     for official in Official.all { text.add("0:30 {official.name} crash\n") }
   }
@@ -519,7 +481,7 @@ test "in any match, what's made is filed in order, as soon as its device is on a
   is_stormy: Bool,
 ) {
   faults = Faults(if is_stormy { stormy } else { calm }, seed)
-  var simulation = Simulation(script.parse(script_of(lines)), faults, 10m)
+  var simulation = Simulation(script.parse(mended_match(lines).text), faults, 10m)
 
   // These go by the timeline alone, and not by any disk or notebook.
   var held = List.filled(4, List<Report>()), kept = List.filled(4, List<Content>())
@@ -645,7 +607,7 @@ test "in any match, a double tap leaves only its line in the timeline, and all e
   set_time_limit(120s)
   conditions = if is_stormy { stormy } else { calm }
   window = (1 + Int(window_tenths)) * 100ms
-  text = script_of(lines, text_count)
+  text = mended_match(lines, text_count).text
   (ignored, struck_out) = strike_out_double_taps(text, window)
 
   run = Run(text, conditions, seed, window)
@@ -665,6 +627,7 @@ test "in any match, a double tap leaves only its line in the timeline, and all e
 
 // In a long match, a device that's silent is nearly always behind too, and is blamed for that.
 type FewLines = List<Line> where it.size <= 8
+type Lag = Int where 0 <= it <= 40
 
 test "wherever a match is cut off, bringing back just those that hold it up finishes it" (
   lines: FewLines,
@@ -674,8 +637,7 @@ test "wherever a match is cut off, bringing back just those that hold it up fini
 ) {
   set_time_limit(120s)
   for count in 1..=lines.size {
-    (abandoned, _) = script_of(lines[..count]).cut_text("0:30 ann restart")
-    match_script = script.parse(abandoned)
+    match_script = script.parse(DrawnMatch(lines[..count], :slow).text)
     cutoff = match_script.cues[match_script.cues.size - 1].at + tenths_later * 100ms
     var run = Simulation(match_script, Faults(if is_stormy { stormy } else { calm }, seed), 1m)
     while run.agenda.peek() is some(next) and next.at <= cutoff { _ = run.step() }

@@ -1,29 +1,25 @@
 import ./blame { Holdup }
+import ./drawn_matches { DrawnMatch, Line, Pace }
 import ./faults { Conditions, Faults }
 import ./record { Record, Row }
 import ./report { Content, Reference }
 import ./script
 import ./simulation { Entry }
 
-type Official = ann | bob | cy
-type Verb = report | crash | restart | disconnect | reconnect
-
-// The cues are a few milliseconds apart, so they catch messages in flight.
-data Line { ms: u8, official: Official, verb: Verb }
-
 test "a run that doesn't finish blames someone, and only devices that were left silent" (
   lines: List<Line>,
   seed: u64,
 ) {
-  var text = "devices ann bob cy\n0:00 ann report kick-off\n"
+  // With few reports, a device is often silent without being behind.
+  plain_lines =
+    lines.map(line => Line { ticks: line.ticks, official: line.official, verb: line.verb })
+  kick_off = Line { ticks: 0, official: :ann, verb: :report }
+  text = DrawnMatch([kick_off] + plain_lines, :fast, text_count: 1).text
   var is_down = [false; 3], is_cut_off = [false; 3]
-  for line in lines.sorted_by(each_line => each_line.ms) {
-    text.add("0:00.{line.ms.zero_pad(3)} {line.official.name} {line.verb.name}")
-    text.add(if line.verb == :report { " foul\n" } else { "\n" })
-    if line.verb is :crash | :restart { is_down[Int(line.official)] = line.verb == :crash }
-    if line.verb is :disconnect | :reconnect {
-      is_cut_off[Int(line.official)] = line.verb == :disconnect
-    }
+  for line in lines.sorted_by(each_line => each_line.ticks) {
+    id = Pace.fast.device_of(line.official)
+    if line.verb is :crash | :restart { is_down[id] = line.verb == :crash }
+    if line.verb is :disconnect | :reconnect { is_cut_off[id] = line.verb == :disconnect }
   }
 
   conditions = Conditions { loss: 20.0, repeat: 20.0, delay: 50ms, crash: 0.0, downtime: 1ms }
@@ -122,34 +118,14 @@ fn Spectator.record(self, amended_at: Map<Text, Duration>) -> Record {
   Record { rows, withdrawn_count }
 }
 
-data Correction { ms_later: u8, official: Official, withdraws: Bool }
-type Corrections = List<Correction> where it.size <= 3
-
 test "wherever a run is cut off, its summary and its record agree with its timeline" (
-  lines: List<(Line, Corrections)>,
+  lines: List<Line>,
   seed: u64,
   overtime_ms: u8,
 ) {
-  var text = "devices ann bob cy\n0:00 cy report incident\n", made_count = lines.size + 1
-  originals = lines.map(((line, _)) => (line.ms, line.official)) + [(0, :cy)]
-  var amended_at = Map<Text, Duration>()
-  for index, (line, corrections) in lines {
-    start = "0:00.{line.ms.zero_pad(3)} {line.official.name}"
-    text.add("{start} report incident {index}\n")
-    if line.verb != :report { text.add("{start} {line.verb.name}\n") }
-    if originals.count(original => original == (line.ms, line.official)) > 1 { continue }
-
-    target = "{line.official.name} 0:00.{line.ms.zero_pad(3)}"
-    for Correction { ms_later, official, withdraws } in corrections {
-      made_count += 1
-      at = (Int(line.ms) + ms_later) * 1ms
-      new_text = "incident {index}, version {made_count}"
-      if not withdraws { amended_at[new_text] = at }
-      action = if withdraws { "withdraw {target}" } else { "amend {target} {new_text}" }
-      text.add("{match_time.format(at)} {official.name} {action}\n")
-    }
-  }
-
+  kick_off = Line { ticks: 0, official: :cy, verb: :report }
+  reporting_lines = lines.map(line => Line { ..line, reports_too: true })
+  DrawnMatch { text, made_count, amended_at } = DrawnMatch([kick_off] + reporting_lines, :fast)
   conditions = Conditions { loss: 10.0, repeat: 10.0, delay: 20ms, crash: 15.0, downtime: 300ms }
   overtime = (1 + 4 * Int(overtime_ms)) * 1ms
   var run = Simulation(script.parse(text), Faults(conditions, seed), overtime)
