@@ -1,6 +1,5 @@
-import ./faults { Conditions, Faults }
 import ./helpers { original }
-import ./script
+import ./runs { Run }
 
 // Node 2 files a report, which reaches node 0 and not node 1.
 fn half_delivered() -> List<Node> {
@@ -40,11 +39,8 @@ test "a peer that has the report is blamed for its own answer, even if the autho
 
 // Plays the cues on three devices and a perfect network, and names those that are blamed.
 fn blamed_after(cues: Str) -> List<Str> {
-  calm = Conditions { loss: 0.0, repeat: 0.0, delay: 1ms, crash: 0.0, downtime: 1ms }
   text = "devices ann bob cy\n" + cues.replace("; ", "\n")
-  var run = Simulation(script.parse(text), Faults(calm, 1), 30s)
-  while run.step() is not none {}
-
+  run = Run(text, overtime: 30s).simulation
   expect culprits(run).is_empty() == run.is_complete()
   culprits(run).map(id => ["ann", "bob", "cy"][id])
 }
@@ -100,10 +96,7 @@ test "a kept correction is something left to file, so its device is blamed if it
 }
 
 test "a device that's down waits for nobody, though it has a report next in line" {
-  calm = Conditions { loss: 0.0, repeat: 0.0, delay: 1ms, crash: 0.0, downtime: 1ms }
   text = "devices ann bob\n0:00 bob disconnect\n0:01 ann report foul\n0:02 ann crash"
-  var run = Simulation(script.parse(text), Faults(calm, 1), 30s)
-  while run.step() is not none {}
-
+  run = Run(text, overtime: 30s).simulation
   expect run.cluster.nodes[0].journal.next_in_line() is not none and holdup_of(run, 0) is none
 }

@@ -3,23 +3,7 @@ import ./faults { Conditions }
 import ./helpers { text_of }
 import ./match_time
 import ./report { Reference }
-
-const calm = Conditions { loss: 0.0, repeat: 0.0, delay: 1ms, crash: 0.0, downtime: 1ms }
-const stormy = Conditions { loss: 40.0, repeat: 30.0, delay: 2s, crash: 5.0, downtime: 3s }
-
-data Run { simulation: Simulation, entries: List<Entry> }
-
-fn Run.new(
-  text: Str,
-  conditions: Conditions = calm,
-  seed: u64 = 1,
-  window: Duration? = none,
-) -> Run {
-  var simulation = Simulation(script.parse(text), Faults(conditions, seed), 10m, window)
-  var entries = List<Entry>()
-  while simulation.step() is some(more) { entries.append(more) }
-  Run { simulation, entries }
-}
+import ./runs { Run, Weather, calm, stormy, watch }
 
 // What the device was seen to release, which doesn't rely on what its journal says.
 fn Run.released_by(self, id: NodeId) -> List<Report> {
@@ -83,16 +67,15 @@ test "a random crash isn't cut short by the reboot that was planned for an earli
   // The script brings Bob back early, and he crashes again at the next message.
   fragile = Conditions { ..calm, crash: 100.0, downtime: 1m }
   text = "devices ann bob\n0:00 ann report foul\n0:00.002 bob restart"
-  var simulation = Simulation(script.parse(text), Faults(fragile, seed), 5m)
   var power_before = Power.on
-  while simulation.step() is not none {
+  watch(text, fragile, seed, 5m, (simulation, _) => {
     power = simulation.devices[1].power
     if power_before is :rebooting(until) and power == :on and simulation.now > 2ms {
       expect simulation.now == until
     }
 
     power_before = power
-  }
+  })
 }
 
 test "each cause of a wait is announced once, when it has lasted about 2 seconds" {
@@ -117,10 +100,10 @@ test "each cause of a wait is announced once, when it has lasted about 2 seconds
 test "in any match, each device releases every report once, in the agreed order, and goes quiet" (
   lines: List<Line>,
   seed: u64,
-  is_stormy: Bool,
+  weather: Weather,
 ) {
   drawn = mended_match(lines)
-  run = Run(drawn.text, if is_stormy { stormy } else { calm }, seed)
+  run = Run(drawn.text, weather.conditions, seed)
   filed = run.entries.filter_map(entry => match entry.happening {
     :filed(report) => some(report)
     else => none
@@ -202,15 +185,15 @@ test "each copy of a message takes its own time, so messages overtake each other
 test "in any match, each copy of a message arrives once, in time, and nothing else arrives" (
   lines: List<Line>,
   seed: u64,
-  is_stormy: Bool,
+  weather: Weather,
 ) {
-  conditions = if is_stormy { stormy } else { calm }
+  conditions = weather.conditions
   var on_the_way = List<(Duration, Message)>()
   for (entry, status) in Run(mended_match(lines).text, conditions, seed).entries_with_status() {
     match entry.happening {
       :sent(message, copies) => {
         expect message.from == entry.device and message.to != entry.device
-        expect if status != :running { copies == 0 } else { is_stormy or copies == 1 }
+        expect if status != :running { copies == 0 } else { weather == :stormy or copies == 1 }
         on_the_way.grow_by(copies, (entry.at, message))
       }
       :received(message) | :missed(message) => {
@@ -283,9 +266,9 @@ test "reports made while a device is down are filed in the order they were made,
 test "in any match, a device acts only while it's on, and its stamps follow Lamport's rules" (
   lines: List<Line>,
   seed: u64,
-  is_stormy: Bool,
+  weather: Weather,
 ) {
-  run = Run(mended_match(lines).text, if is_stormy { stormy } else { calm }, seed)
+  run = Run(mended_match(lines).text, weather.conditions, seed)
   expect run.entries.map(entry => entry.at).is_sorted()
 
   var clocks = [0; 4]
@@ -313,10 +296,10 @@ test "in any match, a device acts only while it's on, and its stamps follow Lamp
 test "in any match, a release follows an acknowledgment from each peer since the last crash" (
   lines: List<Line>,
   seed: u64,
-  is_stormy: Bool,
+  weather: Weather,
 ) {
   var heard = List.filled(4, List<Message>())
-  for entry in Run(mended_match(lines).text, if is_stormy { stormy } else { calm }, seed).entries {
+  for entry in Run(mended_match(lines).text, weather.conditions, seed).entries {
     id = entry.device
     match entry.happening {
       :received(message) => heard[id].push(message)
@@ -344,9 +327,8 @@ test "on a perfect network, messages are only called late while one is really on
   set_time_limit(120s)
   text = mended_match(lines.filter(line => line.verb != :disconnect)).text
   conditions = Conditions { ..calm, crash: F64(crash), downtime: 1s }
-  var simulation = Simulation(script.parse(text), Faults(conditions, seed), 10s)
   var received = List<Message>(), offered = Set<(NodeId, NodeId, Int)>()
-  while simulation.step() is some(entries) {
+  watch(text, conditions, seed, 10s, (simulation, entries) => {
     for entry in entries {
       if entry.happening is :received(message) { received.push(message) }
       if entry.happening is :sent(message, _) {
@@ -378,18 +360,17 @@ test "on a perfect network, messages are only called late while one is really on
         })
       }
     }
-  }
+  })
 }
 
 test "a missing answer is put down to a restart for 2 seconds, and then to the network" {
   (id, name) = each((0, "ann"), (1, "bob"))
   (overtime, is_recovering) = each((1999ms, true), (2s, false))
-  match_script = script.parse("devices ann bob\n0:00 ann report foul\n0:10 {name} restart")
-  var simulation = Simulation(match_script, Faults(Conditions { ..calm, loss: 100.0 }, 1), overtime)
-  while simulation.step() is not none {}
+  text = "devices ann bob\n0:00 ann report foul\n0:10 {name} restart"
+  run = Run(text, Conditions { ..calm, loss: 100.0 }, overtime: overtime)
 
   culprit: (NodeId, Status) = if is_recovering { (id, :recovering) } else { (1, :running) }
-  expect blame.holdup_of(simulation, 0)?.culprits == [culprit]
+  expect blame.holdup_of(run.simulation, 0)?.culprits == [culprit]
 }
 
 test "a device that's down for a minute is announced, even by one whose radio keeps cutting out" {
@@ -410,15 +391,12 @@ test "a device that's down for a minute is announced, even by one whose radio ke
 test "in any match, a wait or a cause that lasts 2 seconds is announced, whatever else changes" (
   lines: List<Line>,
   seed: u64,
-  is_stormy: Bool,
+  weather: Weather,
 ) {
-  faults = Faults(if is_stormy { stormy } else { calm }, seed)
-  var simulation = Simulation(script.parse(mended_match(lines).text), faults, 10s)
-
   // These are all Ann's. `since` has when her wait began, under none, and when each cause did.
   var announced: Holdup? = none, announced_at = 0s
   var since = Map<(Report, (NodeId, Status)?), Duration>()
-  while simulation.step() is some(entries) {
+  watch(mended_match(lines).text, weather.conditions, seed, 10s, (simulation, entries) => {
     for entry in entries {
       if entry.device == 0 and entry.happening is :waiting(wait) {
         // The timeline isn't flooded either.
@@ -429,7 +407,7 @@ test "in any match, a wait or a cause that lasts 2 seconds is announced, whateve
     }
 
     earlier = replace(edit since, Map())
-    wait = blame.holdup_of(simulation, 0) else continue
+    wait = blame.holdup_of(simulation, 0) else return
     var causes = wait.culprits.map(culprit => some(culprit))
     causes.push(none)
     for cause in causes {
@@ -440,7 +418,7 @@ test "in any match, a wait or a cause that lasts 2 seconds is announced, whateve
         and latest.report == wait.report
         and (cause is none or latest.culprits.any(culprit => culprit == cause))
     }
-  }
+  })
 }
 
 test "a run doesn't go on for a reboot that the script has called off" {
@@ -460,11 +438,8 @@ test "in any match, a run ends within a resend of having nothing left to do" (
   }
 
   fragile = Conditions { ..stormy, downtime: 1m }
-  var simulation = Simulation(script.parse(text), Faults(fragile, seed), 1m)
-  var last_entry_at = 0s
-  while simulation.step() is some(entries) {
-    if entries.last() is some(entry) { last_entry_at = entry.at }
-  }
+  Run { simulation, entries } = Run(text, fragile, seed, 1m)
+  last_entry_at = entries.last()?.at else 0s
 
   var is_busy = not simulation.cluster.in_flight.is_empty()
   for id, device in simulation.devices {
@@ -478,14 +453,11 @@ test "in any match, a run ends within a resend of having nothing left to do" (
 test "in any match, what's made is filed in order, as soon as its device is on and has the original" (
   lines: List<Line>,
   seed: u64,
-  is_stormy: Bool,
+  weather: Weather,
 ) {
-  faults = Faults(if is_stormy { stormy } else { calm }, seed)
-  var simulation = Simulation(script.parse(mended_match(lines).text), faults, 10m)
-
   // These go by the timeline alone, and not by any disk or notebook.
   var held = List.filled(4, List<Report>()), kept = List.filled(4, List<Content>())
-  while simulation.step() is some(entries) {
+  ended = watch(mended_match(lines).text, weather.conditions, seed, (simulation, entries) => {
     for entry in entries {
       id = entry.device
       match entry.happening {
@@ -513,10 +485,10 @@ test "in any match, what's made is filed in order, as soon as its device is on a
     for id, device in simulation.devices {
       expect device.power != :on or not kept[id].any(content => has_original(held[id], content))
     }
-  }
+  })
 
   expect kept.all(notes => notes.is_empty())
-  log = simulation.cluster.nodes[0].journal.log
+  log = ended.cluster.nodes[0].journal.log
   for position, report in log { expect has_original(log[..position], report.content) }
 }
 
@@ -602,15 +574,15 @@ test "in any match, a double tap leaves only its line in the timeline, and all e
   text_count: TextCount,
   window_tenths: u8,
   seed: u64,
-  is_stormy: Bool,
+  weather: Weather,
 ) {
   set_time_limit(120s)
-  conditions = if is_stormy { stormy } else { calm }
+  conditions = weather.conditions
   window = (1 + Int(window_tenths)) * 100ms
   text = mended_match(lines, text_count).text
   (ignored, struck_out) = strike_out_double_taps(text, window)
 
-  run = Run(text, conditions, seed, window)
+  run = Run(text, conditions, seed, double_tap_window: window)
   expect run.entries.filter(entry => entry.happening is :ignored(_)) == ignored
 
   without = Run(struck_out, conditions, seed)
@@ -632,14 +604,14 @@ type Lag = Int where 0 <= it <= 40
 test "wherever a match is cut off, bringing back just those that hold it up finishes it" (
   lines: FewLines,
   seed: u64,
-  is_stormy: Bool,
+  weather: Weather,
   tenths_later: Lag,
 ) {
   set_time_limit(120s)
   for count in 1..=lines.size {
     match_script = script.parse(DrawnMatch(lines[..count], :slow).text)
     cutoff = match_script.cues[match_script.cues.size - 1].at + tenths_later * 100ms
-    var run = Simulation(match_script, Faults(if is_stormy { stormy } else { calm }, seed), 1m)
+    var run = Simulation(match_script, Faults(weather.conditions, seed), 1m)
     while run.agenda.peek() is some(next) and next.at <= cutoff { _ = run.step() }
 
     blamed = blame.culprits(run)

@@ -1,9 +1,9 @@
 import ./blame { Holdup }
 import ./drawn_matches { DrawnMatch, Line, Pace }
-import ./faults { Conditions, Faults }
+import ./faults { Conditions }
 import ./record { Record, Row }
 import ./report { Content, Reference }
-import ./script
+import ./runs { Run, watch }
 import ./simulation { Entry }
 
 test "a run that doesn't finish blames someone, and only devices that were left silent" (
@@ -23,13 +23,12 @@ test "a run that doesn't finish blames someone, and only devices that were left 
   }
 
   conditions = Conditions { loss: 20.0, repeat: 20.0, delay: 50ms, crash: 0.0, downtime: 1ms }
-  var run = Simulation(script.parse(text), Faults(conditions, seed), 30s)
   var announced = List<Holdup?>.filled(3, none)
-  while run.step() is some(entries) {
+  run = watch(text, conditions, seed, 30s, (_, entries) => {
     for entry in entries {
       if entry.happening is :waiting(holdup) { announced[entry.device] = holdup }
     }
-  }
+  })
 
   expect blame.culprits(run).is_empty() == run.is_complete()
   expect blame.culprits(run).all(id => is_down[id] or is_cut_off[id])
@@ -128,11 +127,9 @@ test "wherever a run is cut off, its summary and its record agree with its timel
   DrawnMatch { text, made_count, amended_at } = DrawnMatch([kick_off] + reporting_lines, :fast)
   conditions = Conditions { loss: 10.0, repeat: 10.0, delay: 20ms, crash: 15.0, downtime: 300ms }
   overtime = (1 + 4 * Int(overtime_ms)) * 1ms
-  var run = Simulation(script.parse(text), Faults(conditions, seed), overtime)
+  Run { simulation: run, entries } = Run(text, conditions, seed, overtime)
   var spectator = Spectator {}
-  while run.step() is some(entries) {
-    for entry in entries { spectator.watch(entry) }
-  }
+  for entry in entries { spectator.watch(entry) }
 
   shown = describe(run, Tally(), names).lines().map(line => line.words().list().join(" "))
   expect shown.filter(line => line.contains("incident") or line.contains("withdraws"))
