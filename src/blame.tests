@@ -1,5 +1,8 @@
+import ./drawn_matches { DrawnMatch, Line, Official, Pace, mended_match }
+import ./faults { Conditions }
 import ./helpers { original }
-import ./runs { Run }
+import ./node { Message }
+import ./runs { Run, calm, watch }
 
 // Node 2 files a report, which reaches node 0 and not node 1.
 fn half_delivered() -> List<Node> {
@@ -12,6 +15,18 @@ fn half_delivered() -> List<Node> {
 fn blamed_for_half_delivered(statuses: [Status], waiter: NodeId) -> List<(NodeId, Status)>? {
   find_holdup(half_delivered(), statuses, waiter)?.culprits
 }
+
+// Plays the cues on three devices and a perfect network, and names those that are blamed.
+fn blamed_after(cues: Str) -> List<Str> {
+  text = "devices ann bob cy\n" + cues.replace("; ", "\n")
+  run = Run(text, overtime: 30s).simulation
+  expect culprits(run).is_empty() == run.is_complete()
+  culprits(run).map(id => Official.all[id].name)
+}
+
+type CrashRate = Int where 0 <= it <= 40
+
+// Who one device waits for
 
 test "a peer that can't acknowledge what its silent author never delivered isn't blamed" {
   holdup =
@@ -37,13 +52,67 @@ test "a peer that has the report is blamed for its own answer, even if the autho
   expect find_holdup(cluster.nodes, [:running, :running, :down], 0)?.culprits == [(1, :running)]
 }
 
-// Plays the cues on three devices and a perfect network, and names those that are blamed.
-fn blamed_after(cues: Str) -> List<Str> {
-  text = "devices ann bob cy\n" + cues.replace("; ", "\n")
+test "a device that's down waits for nobody, though it has a report next in line" {
+  text = "devices ann bob\n0:00 bob disconnect\n0:01 ann report foul\n0:02 ann crash"
   run = Run(text, overtime: 30s).simulation
-  expect culprits(run).is_empty() == run.is_complete()
-  culprits(run).map(id => ["ann", "bob", "cy"][id])
+  expect run.cluster.nodes[0].journal.next_in_line() is not none and holdup_of(run, 0) is none
 }
+
+test "a missing answer is put down to a restart for 2 seconds, and then to the network" {
+  (id, name) = each((0, "ann"), (1, "bob"))
+  (overtime, is_recovering) = each((1999ms, true), (2s, false))
+  text = "devices ann bob\n0:00 ann report foul\n0:10 {name} restart"
+  run = Run(text, Conditions { ..calm, loss: 100.0 }, overtime: overtime)
+
+  culprit: (NodeId, Status) = if is_recovering { (id, :recovering) } else { (1, :running) }
+  expect holdup_of(run.simulation, 0)?.culprits == [culprit]
+}
+
+test "on a perfect network, messages are only called late while one is really on its way" (
+  lines: List<Line>,
+  seed: u64,
+  crash: CrashRate,
+) {
+  set_time_limit(120s)
+  text = mended_match(lines.filter(line => line.verb != :disconnect)).text
+  conditions = Conditions { ..calm, crash: F64(crash), downtime: 1s }
+  var received = List<Message>(), offered = Set<(NodeId, NodeId, Int)>()
+  watch(text, conditions, seed, 10s, (simulation, entries) => {
+    for entry in entries {
+      if entry.happening is :received(message) { received.push(message) }
+      if entry.happening is :sent(message, _) {
+        for report in message.reports { offered.add((message.to, report.author, report.number)) }
+      }
+    }
+
+    in_flight = simulation.cluster.in_flight
+    for waiter in 0..simulation.devices.size {
+      Holdup { report, obstacles, culprits } = holdup_of(simulation, waiter) else continue
+      for (peer, status) in culprits {
+        if status != :running { continue }
+
+        // A report that didn't fit in a message is late too, until the next resend.
+        is_unacknowledged = obstacles.has((peer, :not_acknowledged))
+        was_offered = if is_unacknowledged {
+          offered.has((peer, report.author, report.number))
+        } else {
+          offered.has((waiter, peer, simulation.cluster.nodes[waiter].journal.held[peer].size))
+        }
+
+        expect not was_offered
+          or in_flight.any((_, message) => message.from == peer or message.to == peer)
+
+        // An acknowledgment that arrived wasn't late or lost, even if the waiter has forgotten it.
+        expect not is_unacknowledged or not received.any(message => {
+          (message.from, message.to) == (peer, waiter)
+            and message.acknowledgment.counts[report.author] > report.number
+        })
+      }
+    }
+  })
+}
+
+// Who holds up the whole run
 
 test "a silent device that holds nothing up isn't blamed" {
   leave = each("crash", "disconnect")
@@ -95,8 +164,35 @@ test "a kept correction is something left to file, so its device is blamed if it
   expect blamed_after("0:01 bob report foul; 0:02 ann crash; 0:03 ann withdraw bob 0:01") == ["ann"]
 }
 
-test "a device that's down waits for nobody, though it has a report next in line" {
-  text = "devices ann bob\n0:00 bob disconnect\n0:01 ann report foul\n0:02 ann crash"
-  run = Run(text, overtime: 30s).simulation
-  expect run.cluster.nodes[0].journal.next_in_line() is not none and holdup_of(run, 0) is none
+test "a run that doesn't finish blames someone, and only devices that were left silent" (
+  lines: List<Line>,
+  seed: u64,
+) {
+  // With few reports, a device is often silent without being behind.
+  plain_lines =
+    lines.map(line => Line { ticks: line.ticks, official: line.official, verb: line.verb })
+  kick_off = Line { ticks: 0, official: :ann, verb: :report }
+  text = DrawnMatch([kick_off] + plain_lines, :fast, text_count: 1).text
+  var is_down = [false; 3], is_cut_off = [false; 3]
+  for line in lines.sorted_by(each_line => each_line.ticks) {
+    id = Pace.fast.device_of(line.official)
+    if line.verb is :crash | :restart { is_down[id] = line.verb == :crash }
+    if line.verb is :disconnect | :reconnect { is_cut_off[id] = line.verb == :disconnect }
+  }
+
+  conditions = Conditions { loss: 20.0, repeat: 20.0, delay: 50ms, crash: 0.0, downtime: 1ms }
+  var announced = List<Holdup?>.filled(3, none)
+  run = watch(text, conditions, seed, 30s, (_, entries) => {
+    for entry in entries {
+      if entry.happening is :waiting(holdup) { announced[entry.device] = holdup }
+    }
+  })
+
+  expect culprits(run).is_empty() == run.is_complete()
+  expect culprits(run).all(id => is_down[id] or is_cut_off[id])
+
+  // Each wait that has lasted was also announced as the run went on.
+  for id in 0..3 {
+    if holdup_of(run, id) is some(holdup) { expect announced[id] == holdup }
+  }
 }

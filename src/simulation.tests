@@ -17,104 +17,6 @@ fn Run.texts_released_by(self, id: NodeId) -> List<Text> {
   @released_by(id).map(report => text_of(report))
 }
 
-test "reports with equal stamps go by name, and not by who filed first" {
-  run = Run("devices zed ann\n0:01 zed report zed's\n0:01 ann report ann's")
-  expect run.texts_released_by(each(0, 1)) == ["ann's", "zed's"]
-}
-
-test "every log waits for a silent device, and moves when it's back" {
-  (leave, come_back) = each(("crash", "restart"), ("disconnect", "reconnect"))
-  run = Run("devices ann bob cy\n0:00 cy {leave}\n0:01 ann report foul\n45:00 cy {come_back}")
-  times = run.entries.filter(entry => entry.happening is :released(_, _)).map(entry => entry.at)
-  expect times.size == 3 and times.all(at => 45m < at < 45m + 1s)
-}
-
-test "a device that never comes back stops the log for good" {
-  run = Run("devices ann bob\n0:01 ann report foul\n0:05 bob crash\n0:09 ann report goal")
-  expect run.texts_released_by(each(0, 1)) == ["foul"] and run.simulation.now == 10m + 9s
-}
-
-test "what a device acknowledged before it went silent can still be released" {
-  run = Run("""
-    devices ann bob cy
-    0:00 bob disconnect
-    0:01 ann report foul
-    0:05 cy  crash
-    0:09 bob reconnect
-    """)
-
-  // Ann was only waiting for Bob, but Bob never got Cy's acknowledgment.
-  expect run.texts_released_by(0) == ["foul"] and run.texts_released_by(1).is_empty()
-  expect run.entries.all(entry => entry.at >= 9s or entry.happening is not :released(_, _))
-}
-
-test "a report made while a device is down is filed when it restarts" {
-  run = Run("devices ann bob\n0:00 ann crash\n0:01 ann report foul\n0:09 ann restart")
-  expect run.entries.any(entry => entry.at == 9s and entry.happening is :filed(_))
-  expect run.texts_released_by(each(0, 1)) == ["foul"]
-}
-
-test "a random reboot doesn't bring back a device that the script has since crashed" {
-  fragile = Conditions { ..calm, crash: 100.0, downtime: 1m }
-  run = Run("devices ann bob\n0:00 ann report foul\n0:00.002 bob crash", fragile)
-  expect run.entries.filter(entry => entry.happening is :crashed | :restarted)
-    == [Entry { at: 1ms, device: 1, happening: :crashed }]
-}
-
-test "a random crash isn't cut short by the reboot that was planned for an earlier one" (
-  seed: u64,
-) {
-  // The script brings Bob back early, and he crashes again at the next message.
-  fragile = Conditions { ..calm, crash: 100.0, downtime: 1m }
-  text = "devices ann bob\n0:00 ann report foul\n0:00.002 bob restart"
-  var power_before = Power.on
-  watch(text, fragile, seed, 5m, (simulation, _) => {
-    power = simulation.devices[1].power
-    if power_before is :rebooting(until) and power == :on and simulation.now > 2ms {
-      expect simulation.now == until
-    }
-
-    power_before = power
-  })
-}
-
-test "each cause of a wait is announced once, when it has lasted about 2 seconds" {
-  run = Run("""
-    devices ann bob
-    0:00 ann report no wait
-    0:10 bob crash
-    0:20 ann report a long wait
-    0:30 bob disconnect
-    0:40.2 bob restart
-    0:50 bob reconnect
-    """)
-
-  waits = run.entries.filter_map(entry => match entry.happening {
-    :waiting(wait) => some((entry.at, entry.device, wait.culprits))
-    else => none
-  })
-
-  expect waits == [(22s, 0, [(1, :down)]), (42s, 0, [(1, :disconnected)])]
-}
-
-test "in any match, each device releases every report once, in the agreed order, and goes quiet" (
-  lines: List<Line>,
-  seed: u64,
-  weather: Weather,
-) {
-  drawn = mended_match(lines)
-  run = Run(drawn.text, weather.conditions, seed)
-  filed = run.entries.filter_map(entry => match entry.happening {
-    :filed(report) => some(report)
-    else => none
-  })
-
-  expect filed.size == drawn.made_count
-  agreed = filed.sorted_by(report => (report.stamp, Official.all[report.author].name))
-  for id in 0..4 { expect run.released_by(id) == agreed }
-  expect run.simulation.now < 10m and run.simulation.cluster.in_flight.is_empty()
-}
-
 // Pairs each entry with the status that its device had just before, going by the timeline alone.
 fn Run.entries_with_status(self) -> List<(Entry, Status)> {
   var is_down = List.filled(@simulation.devices.size, false), is_cut_off = copy is_down
@@ -146,6 +48,156 @@ fn Run.traffic_of(self, id: NodeId) -> List<(Duration, Text)> {
     else => none
   })
 }
+
+// Returns true if the content corrects one of these reports, or isn't a correction.
+fn has_original(reports: [Report], content: Content) -> Bool {
+  (:amendment(_, target, _) | :withdrawal(target)) = content else return true
+  reports.any(report => {
+    report.author == target.author and report.content is :original(at, _) and at == target.made_at
+  })
+}
+
+// Goes through a script's words as a person would. Returns the timeline's entries for its double
+// taps, and the script without them. A line is [time, official, verb, ..], and times sort as text.
+fn strike_out_double_taps(text: Str, window: Duration) -> (List<Entry>, Text) {
+  lines = text.lines()[1..].map(line => line.words().list()).sorted_by(words => words[0])
+  var ignored = List<Entry>(), kept = List<List<Str>>(), first_taps = List<List<Str>>()
+  for words in lines {
+    at = match_time.parse(words[0]) else panic("a line begins with a time")
+    last = first_taps.last_where(other => other[1] == words[1])
+    is_corrected = lines.any(other => {
+      other[2] is "amend" | "withdraw" and other[3] == words[1] and other[4] == words[0]
+    })
+
+    is_double_tap = last is some(first)
+      and first[2..] == words[2..]
+      and match_time.parse(first[0]) is some(first_at)
+      and at <= first_at + window
+
+    if words[2] == "report" and not is_double_tap { first_taps.push(words) }
+    if is_double_tap and not is_corrected {
+      official = Official.from_name(words[1]) else panic("a line names an official")
+      ignored.push(Entry { at, device: Int(official), happening: :ignored(words[3..].join(" ")) })
+    } else {
+      kept.push(words)
+    }
+  }
+
+  (ignored, "{text.lines()[0]}\n{kept.map(words => words.join(" ")).join("\n")}")
+}
+
+type TextCount = Int where 1 <= it <= 3
+
+// In a long match, a device that's silent is nearly always behind too, and is blamed for that.
+type FewLines = List<Line> where it.size <= 8
+type Lag = Int where 0 <= it <= 40
+
+// Releasing
+
+test "reports with equal stamps go by name, and not by who filed first" {
+  run = Run("devices zed ann\n0:01 zed report zed's\n0:01 ann report ann's")
+  expect run.texts_released_by(each(0, 1)) == ["ann's", "zed's"]
+}
+
+test "every log waits for a silent device, and moves when it's back" {
+  (leave, come_back) = each(("crash", "restart"), ("disconnect", "reconnect"))
+  run = Run("devices ann bob cy\n0:00 cy {leave}\n0:01 ann report foul\n45:00 cy {come_back}")
+  times = run.entries.filter(entry => entry.happening is :released(_, _)).map(entry => entry.at)
+  expect times.size == 3 and times.all(at => 45m < at < 45m + 1s)
+}
+
+test "a device that never comes back stops the log for good" {
+  run = Run("devices ann bob\n0:01 ann report foul\n0:05 bob crash\n0:09 ann report goal")
+  expect run.texts_released_by(each(0, 1)) == ["foul"] and run.simulation.now == 10m + 9s
+}
+
+test "what a device acknowledged before it went silent can still be released" {
+  run = Run("""
+    devices ann bob cy
+    0:00 bob disconnect
+    0:01 ann report foul
+    0:05 cy  crash
+    0:09 bob reconnect
+    """)
+
+  // Ann was only waiting for Bob, but Bob never got Cy's acknowledgment.
+  expect run.texts_released_by(0) == ["foul"] and run.texts_released_by(1).is_empty()
+  expect run.entries.all(entry => entry.at >= 9s or entry.happening is not :released(_, _))
+}
+
+test "in any match, each device releases every report once, in the agreed order, and goes quiet" (
+  lines: List<Line>,
+  seed: u64,
+  weather: Weather,
+) {
+  drawn = mended_match(lines)
+  run = Run(drawn.text, weather.conditions, seed)
+  filed = run.entries.filter_map(entry => match entry.happening {
+    :filed(report) => some(report)
+    else => none
+  })
+
+  expect filed.size == drawn.made_count
+  agreed = filed.sorted_by(report => (report.stamp, Official.all[report.author].name))
+  for id in 0..4 { expect run.released_by(id) == agreed }
+  expect run.simulation.now < 10m and run.simulation.cluster.in_flight.is_empty()
+}
+
+test "in any match, a device acts only while it's on, and its stamps follow Lamport's rules" (
+  lines: List<Line>,
+  seed: u64,
+  weather: Weather,
+) {
+  run = Run(mended_match(lines).text, weather.conditions, seed)
+  expect run.entries.map(entry => entry.at).is_sorted()
+
+  var clocks = [0; 4]
+  for (entry, status) in run.entries_with_status() {
+    if entry.happening is not (:missed(_) | :disconnected | :reconnected) {
+      expect (status == :down) == (entry.happening is :noted(_) | :restarted)
+    }
+
+    edit clock = clocks[entry.device]
+    match entry.happening {
+      :filed(report) => {
+        clock += 1
+        expect report.stamp == clock
+      }
+      :sent(message, _) => {
+        clock += 1
+        expect message.acknowledgment.stamp == clock
+      }
+      :received(message) => clock = max(clock, message.acknowledgment.stamp) + 1
+      else => {}
+    }
+  }
+}
+
+test "in any match, a release follows an acknowledgment from each peer since the last crash" (
+  lines: List<Line>,
+  seed: u64,
+  weather: Weather,
+) {
+  var heard = List.filled(4, List<Message>())
+  for entry in Run(mended_match(lines).text, weather.conditions, seed).entries {
+    id = entry.device
+    match entry.happening {
+      :received(message) => heard[id].push(message)
+      :crashed => heard[id].clear()
+      :released(_, report) => {
+        acknowledging = heard[id].filter(message => {
+          message.acknowledgment.stamp > report.stamp
+            and message.acknowledgment.counts[report.author] > report.number
+        })
+
+        expect Set.of(acknowledging.map(message => message.from)).size == 3
+      }
+      else => {}
+    }
+  }
+}
+
+// The network
 
 test "what a disconnected device sends is lost, and it tries again every 500ms" {
   run = Run("devices ann bob\n0:00 ann disconnect\n0:01 ann report foul\n0:02.2 ann reconnect")
@@ -211,6 +263,8 @@ test "in any match, each copy of a message arrives once, in time, and nothing el
   expect on_the_way == []
 }
 
+// Crashes and restarts
+
 test "a device that restarts has forgotten its acknowledgments, and has to ask for them again" {
   // Ann has Bob's acknowledgment when she restarts. Then he's gone, and Cy's isn't enough.
   run = Run("""
@@ -225,6 +279,12 @@ test "a device that restarts has forgotten its acknowledgments, and has to ask f
 
   releases = run.entries.filter(entry => entry.device == 0 and entry.happening is :released(_, _))
   expect releases.size == 1 and releases[0].at > 1m
+}
+
+test "restarting a running device crashes it first, and one that's down doesn't crash again" {
+  run = Run("devices ann\n0:01 ann restart\n0:02 ann crash\n0:03 ann crash\n0:04 ann restart")
+  expect run.entries.map(entry => (entry.at, entry.happening))
+    == [(1s, :crashed), (1s, :restarted), (2s, :crashed), (4s, :restarted)]
 }
 
 test "a random crash saves the message, loses the answer, and lasts no longer than the downtime" (
@@ -244,10 +304,36 @@ test "a random crash saves the message, loses the answer, and lasts no longer th
     and message.acknowledgment.counts == [1, 0]
 }
 
-test "restarting a running device crashes it first, and one that's down doesn't crash again" {
-  run = Run("devices ann\n0:01 ann restart\n0:02 ann crash\n0:03 ann crash\n0:04 ann restart")
-  expect run.entries.map(entry => (entry.at, entry.happening))
-    == [(1s, :crashed), (1s, :restarted), (2s, :crashed), (4s, :restarted)]
+test "a random reboot doesn't bring back a device that the script has since crashed" {
+  fragile = Conditions { ..calm, crash: 100.0, downtime: 1m }
+  run = Run("devices ann bob\n0:00 ann report foul\n0:00.002 bob crash", fragile)
+  expect run.entries.filter(entry => entry.happening is :crashed | :restarted)
+    == [Entry { at: 1ms, device: 1, happening: :crashed }]
+}
+
+test "a random crash isn't cut short by the reboot that was planned for an earlier one" (
+  seed: u64,
+) {
+  // The script brings Bob back early, and he crashes again at the next message.
+  fragile = Conditions { ..calm, crash: 100.0, downtime: 1m }
+  text = "devices ann bob\n0:00 ann report foul\n0:00.002 bob restart"
+  var power_before = Power.on
+  watch(text, fragile, seed, 5m, (simulation, _) => {
+    power = simulation.devices[1].power
+    if power_before is :rebooting(until) and power == :on and simulation.now > 2ms {
+      expect simulation.now == until
+    }
+
+    power_before = power
+  })
+}
+
+// Kept reports and corrections
+
+test "a report made while a device is down is filed when it restarts" {
+  run = Run("devices ann bob\n0:00 ann crash\n0:01 ann report foul\n0:09 ann restart")
+  expect run.entries.any(entry => entry.at == 9s and entry.happening is :filed(_))
+  expect run.texts_released_by(each(0, 1)) == ["foul"]
 }
 
 test "reports made while a device is down are filed in the order they were made, and only once" {
@@ -263,114 +349,135 @@ test "reports made while a device is down are filed in the order they were made,
   expect run.texts_released_by(0) == ["foul", "card"]
 }
 
-test "in any match, a device acts only while it's on, and its stamps follow Lamport's rules" (
+test "a kept correction is filed after its device has released and sent what it would anyway" {
+  run = Run("devices ann bob\n0:00 ann report foul\n0:00 bob withdraw ann 0:00")
+  at_arrival = run.entries.filter(entry => entry.at == 1ms).map(entry => entry.happening)
+  expect at_arrival is [:received(_), :released(_, _), :sent(_, _), :filed(_), :sent(_, _)]
+}
+
+test "a correction outlasts a crash that strikes as its original arrives" (seed: u64) {
+  fragile = Conditions { ..calm, crash: 100.0, downtime: 1m }
+  run = Run("devices ann bob\n0:00 ann report foul\n0:00 bob withdraw ann 0:00", fragile, seed)
+  bobs = run.entries.filter(entry => entry.device == 1 and entry.happening is not :missed(_))
+  expect bobs.map(entry => entry.happening)
+    is [:lacks_original(_), :received(_), :crashed, :restarted, :sent(_, _), :filed(_), ..]
+}
+
+test "a restart files an official's correction of their own kept report in its turn" {
+  run = Run("""
+    devices ann bob
+    0:00 ann crash
+    0:00 bob crash
+    0:01 bob report offside
+    0:02 ann withdraw bob 0:01
+    0:03 ann report foul
+    0:04 ann amend ann 0:03 dive
+    0:05 ann report card
+    0:06 ann restart
+    """)
+
+  expect run.simulation.cluster.nodes[0].journal.held[0].map(report => report.content.value) == [
+    :original(3s, "foul"),
+    :amendment(4s, Reference { author: 0, made_at: 3s }, "dive"),
+    :original(5s, "card"),
+  ]
+
+  // The withdrawal still waits, and has had its line in the timeline.
+  expect run.simulation.devices[0].notebook.in_order_made() is [:withdrawal(_)]
+  expect run.entries.all(entry => entry.happening is not :lacks_original(_))
+}
+
+test "in any match, what's made is filed in order, as soon as its device is on and has the original" (
   lines: List<Line>,
   seed: u64,
   weather: Weather,
 ) {
-  run = Run(mended_match(lines).text, weather.conditions, seed)
-  expect run.entries.map(entry => entry.at).is_sorted()
-
-  var clocks = [0; 4]
-  for (entry, status) in run.entries_with_status() {
-    if entry.happening is not (:missed(_) | :disconnected | :reconnected) {
-      expect (status == :down) == (entry.happening is :noted(_) | :restarted)
-    }
-
-    edit clock = clocks[entry.device]
-    match entry.happening {
-      :filed(report) => {
-        clock += 1
-        expect report.stamp == clock
-      }
-      :sent(message, _) => {
-        clock += 1
-        expect message.acknowledgment.stamp == clock
-      }
-      :received(message) => clock = max(clock, message.acknowledgment.stamp) + 1
-      else => {}
-    }
-  }
-}
-
-test "in any match, a release follows an acknowledgment from each peer since the last crash" (
-  lines: List<Line>,
-  seed: u64,
-  weather: Weather,
-) {
-  var heard = List.filled(4, List<Message>())
-  for entry in Run(mended_match(lines).text, weather.conditions, seed).entries {
-    id = entry.device
-    match entry.happening {
-      :received(message) => heard[id].push(message)
-      :crashed => heard[id].clear()
-      :released(_, report) => {
-        acknowledging = heard[id].filter(message => {
-          message.acknowledgment.stamp > report.stamp
-            and message.acknowledgment.counts[report.author] > report.number
-        })
-
-        expect Set.of(acknowledging.map(message => message.from)).size == 3
-      }
-      else => {}
-    }
-  }
-}
-
-type CrashRate = Int where 0 <= it <= 40
-
-test "on a perfect network, messages are only called late while one is really on its way" (
-  lines: List<Line>,
-  seed: u64,
-  crash: CrashRate,
-) {
-  set_time_limit(120s)
-  text = mended_match(lines.filter(line => line.verb != :disconnect)).text
-  conditions = Conditions { ..calm, crash: F64(crash), downtime: 1s }
-  var received = List<Message>(), offered = Set<(NodeId, NodeId, Int)>()
-  watch(text, conditions, seed, 10s, (simulation, entries) => {
+  // These go by the timeline alone, and not by any disk or notebook.
+  var held = List.filled(4, List<Report>()), kept = List.filled(4, List<Content>())
+  ended = watch(mended_match(lines).text, weather.conditions, seed, (simulation, entries) => {
     for entry in entries {
-      if entry.happening is :received(message) { received.push(message) }
-      if entry.happening is :sent(message, _) {
-        for report in message.reports { offered.add((message.to, report.author, report.number)) }
+      id = entry.device
+      match entry.happening {
+        :received(message) => for report in message.reports {
+          next_number = held[id].count(other => other.author == report.author)
+          if report.number == next_number { held[id].push(report) }
+        }
+        :noted(content) => kept[id].push(content)
+        :lacks_original(content) => {
+          expect not has_original(held[id], content) and not kept[id].has(content)
+          kept[id].push(content)
+        }
+        :filed(report) => {
+          expect has_original(held[id], report.content)
+          if kept[id].find_where(content => has_original(held[id], content)) is some(first) {
+            expect kept[id].remove(first) == report.content.value
+          }
+
+          held[id].push(report)
+        }
+        else => {}
       }
     }
 
-    in_flight = simulation.cluster.in_flight
-    for waiter in 0..simulation.devices.size {
-      Holdup { report, obstacles, culprits } = blame.holdup_of(simulation, waiter) else continue
-      for (peer, status) in culprits {
-        if status != :running { continue }
-
-        // A report that didn't fit in a message is late too, until the next resend.
-        is_unacknowledged = obstacles.has((peer, :not_acknowledged))
-        was_offered = if is_unacknowledged {
-          offered.has((peer, report.author, report.number))
-        } else {
-          offered.has((waiter, peer, simulation.cluster.nodes[waiter].journal.held[peer].size))
-        }
-
-        expect not was_offered
-          or in_flight.any((_, message) => message.from == peer or message.to == peer)
-
-        // An acknowledgment that arrived wasn't late or lost, even if the waiter has forgotten it.
-        expect not is_unacknowledged or not received.any(message => {
-          (message.from, message.to) == (peer, waiter)
-            and message.acknowledgment.counts[report.author] > report.number
-        })
-      }
+    for id, device in simulation.devices {
+      expect device.power != :on or not kept[id].any(content => has_original(held[id], content))
     }
   })
+
+  expect kept.all(notes => notes.is_empty())
+  log = ended.cluster.nodes[0].journal.log
+  for position, report in log { expect has_original(log[..position], report.content) }
 }
 
-test "a missing answer is put down to a restart for 2 seconds, and then to the network" {
-  (id, name) = each((0, "ann"), (1, "bob"))
-  (overtime, is_recovering) = each((1999ms, true), (2s, false))
-  text = "devices ann bob\n0:00 ann report foul\n0:10 {name} restart"
-  run = Run(text, Conditions { ..calm, loss: 100.0 }, overtime: overtime)
+// Double taps
 
-  culprit: (NodeId, Status) = if is_recovering { (id, :recovering) } else { (1, :running) }
-  expect blame.holdup_of(run.simulation, 0)?.culprits == [culprit]
+test "in any match, a double tap leaves only its line in the timeline, and all else is released" (
+  lines: List<Line>,
+  text_count: TextCount,
+  window_tenths: u8,
+  seed: u64,
+  weather: Weather,
+) {
+  set_time_limit(120s)
+  conditions = weather.conditions
+  window = (1 + Int(window_tenths)) * 100ms
+  text = mended_match(lines, text_count).text
+  (ignored, struck_out) = strike_out_double_taps(text, window)
+
+  run = Run(text, conditions, seed, double_tap_window: window)
+  expect run.entries.filter(entry => entry.happening is :ignored(_)) == ignored
+
+  without = Run(struck_out, conditions, seed)
+  expect run.entries.filter(entry => entry.happening is not :ignored(_)) == without.entries
+  expect run.simulation.now == without.simulation.now
+
+  made_count = text.count(" report ") + text.count(" amend ") + text.count(" withdraw ")
+  for id in 0..4 {
+    log = run.released_by(id)
+    expect log.size == made_count - ignored.size
+    for position, report in log { expect has_original(log[..position], report.content) }
+  }
+}
+
+// Announcing a wait
+
+test "each cause of a wait is announced once, when it has lasted about 2 seconds" {
+  run = Run("""
+    devices ann bob
+    0:00 ann report no wait
+    0:10 bob crash
+    0:20 ann report a long wait
+    0:30 bob disconnect
+    0:40.2 bob restart
+    0:50 bob reconnect
+    """)
+
+  waits = run.entries.filter_map(entry => match entry.happening {
+    :waiting(wait) => some((entry.at, entry.device, wait.culprits))
+    else => none
+  })
+
+  expect waits == [(22s, 0, [(1, :down)]), (42s, 0, [(1, :disconnected)])]
 }
 
 test "a device that's down for a minute is announced, even by one whose radio keeps cutting out" {
@@ -421,6 +528,8 @@ test "in any match, a wait or a cause that lasts 2 seconds is announced, whateve
   })
 }
 
+// The end of a run
+
 test "a run doesn't go on for a reboot that the script has called off" {
   fragile = Conditions { ..calm, crash: 100.0, downtime: 1h }
   run = Run("devices ann bob\n0:00 ann report foul\n0:01 ann crash\n0:01 bob crash", fragile)
@@ -450,157 +559,7 @@ test "in any match, a run ends within a resend of having nothing left to do" (
   expect if is_busy { simulation.now == 90s } else { simulation.now - last_entry_at <= 500ms }
 }
 
-test "in any match, what's made is filed in order, as soon as its device is on and has the original" (
-  lines: List<Line>,
-  seed: u64,
-  weather: Weather,
-) {
-  // These go by the timeline alone, and not by any disk or notebook.
-  var held = List.filled(4, List<Report>()), kept = List.filled(4, List<Content>())
-  ended = watch(mended_match(lines).text, weather.conditions, seed, (simulation, entries) => {
-    for entry in entries {
-      id = entry.device
-      match entry.happening {
-        :received(message) => for report in message.reports {
-          next_number = held[id].count(other => other.author == report.author)
-          if report.number == next_number { held[id].push(report) }
-        }
-        :noted(content) => kept[id].push(content)
-        :lacks_original(content) => {
-          expect not has_original(held[id], content) and not kept[id].has(content)
-          kept[id].push(content)
-        }
-        :filed(report) => {
-          expect has_original(held[id], report.content)
-          if kept[id].find_where(content => has_original(held[id], content)) is some(first) {
-            expect kept[id].remove(first) == report.content.value
-          }
-
-          held[id].push(report)
-        }
-        else => {}
-      }
-    }
-
-    for id, device in simulation.devices {
-      expect device.power != :on or not kept[id].any(content => has_original(held[id], content))
-    }
-  })
-
-  expect kept.all(notes => notes.is_empty())
-  log = ended.cluster.nodes[0].journal.log
-  for position, report in log { expect has_original(log[..position], report.content) }
-}
-
-// Returns true if the content corrects one of these reports, or isn't a correction.
-fn has_original(reports: [Report], content: Content) -> Bool {
-  (:amendment(_, target, _) | :withdrawal(target)) = content else return true
-  reports.any(report => {
-    report.author == target.author and report.content is :original(at, _) and at == target.made_at
-  })
-}
-
-test "a kept correction is filed after its device has released and sent what it would anyway" {
-  run = Run("devices ann bob\n0:00 ann report foul\n0:00 bob withdraw ann 0:00")
-  at_arrival = run.entries.filter(entry => entry.at == 1ms).map(entry => entry.happening)
-  expect at_arrival is [:received(_), :released(_, _), :sent(_, _), :filed(_), :sent(_, _)]
-}
-
-test "a correction outlasts a crash that strikes as its original arrives" (seed: u64) {
-  fragile = Conditions { ..calm, crash: 100.0, downtime: 1m }
-  run = Run("devices ann bob\n0:00 ann report foul\n0:00 bob withdraw ann 0:00", fragile, seed)
-  bobs = run.entries.filter(entry => entry.device == 1 and entry.happening is not :missed(_))
-  expect bobs.map(entry => entry.happening)
-    is [:lacks_original(_), :received(_), :crashed, :restarted, :sent(_, _), :filed(_), ..]
-}
-
-test "a restart files an official's correction of their own kept report in its turn" {
-  run = Run("""
-    devices ann bob
-    0:00 ann crash
-    0:00 bob crash
-    0:01 bob report offside
-    0:02 ann withdraw bob 0:01
-    0:03 ann report foul
-    0:04 ann amend ann 0:03 dive
-    0:05 ann report card
-    0:06 ann restart
-    """)
-
-  expect run.simulation.cluster.nodes[0].journal.held[0].map(report => report.content.value) == [
-    :original(3s, "foul"),
-    :amendment(4s, Reference { author: 0, made_at: 3s }, "dive"),
-    :original(5s, "card"),
-  ]
-
-  // The withdrawal still waits, and has had its line in the timeline.
-  expect run.simulation.devices[0].notebook.in_order_made() is [:withdrawal(_)]
-  expect run.entries.all(entry => entry.happening is not :lacks_original(_))
-}
-
-// Goes through a script's words as a person would. Returns the timeline's entries for its double
-// taps, and the script without them. A line is [time, official, verb, ..], and times sort as text.
-fn strike_out_double_taps(text: Str, window: Duration) -> (List<Entry>, Text) {
-  lines = text.lines()[1..].map(line => line.words().list()).sorted_by(words => words[0])
-  var ignored = List<Entry>(), kept = List<List<Str>>(), first_taps = List<List<Str>>()
-  for words in lines {
-    at = match_time.parse(words[0]) else panic("a line begins with a time")
-    last = first_taps.last_where(other => other[1] == words[1])
-    is_corrected = lines.any(other => {
-      other[2] is "amend" | "withdraw" and other[3] == words[1] and other[4] == words[0]
-    })
-
-    is_double_tap = last is some(first)
-      and first[2..] == words[2..]
-      and match_time.parse(first[0]) is some(first_at)
-      and at <= first_at + window
-
-    if words[2] == "report" and not is_double_tap { first_taps.push(words) }
-    if is_double_tap and not is_corrected {
-      official = Official.from_name(words[1]) else panic("a line names an official")
-      ignored.push(Entry { at, device: Int(official), happening: :ignored(words[3..].join(" ")) })
-    } else {
-      kept.push(words)
-    }
-  }
-
-  (ignored, "{text.lines()[0]}\n{kept.map(words => words.join(" ")).join("\n")}")
-}
-
-type TextCount = Int where 1 <= it <= 3
-
-test "in any match, a double tap leaves only its line in the timeline, and all else is released" (
-  lines: List<Line>,
-  text_count: TextCount,
-  window_tenths: u8,
-  seed: u64,
-  weather: Weather,
-) {
-  set_time_limit(120s)
-  conditions = weather.conditions
-  window = (1 + Int(window_tenths)) * 100ms
-  text = mended_match(lines, text_count).text
-  (ignored, struck_out) = strike_out_double_taps(text, window)
-
-  run = Run(text, conditions, seed, double_tap_window: window)
-  expect run.entries.filter(entry => entry.happening is :ignored(_)) == ignored
-
-  without = Run(struck_out, conditions, seed)
-  expect run.entries.filter(entry => entry.happening is not :ignored(_)) == without.entries
-  expect run.simulation.now == without.simulation.now
-
-  made_count = text.count(" report ") + text.count(" amend ") + text.count(" withdraw ")
-  for id in 0..4 {
-    log = run.released_by(id)
-    expect log.size == made_count - ignored.size
-    for position, report in log { expect has_original(log[..position], report.content) }
-  }
-}
-
-// In a long match, a device that's silent is nearly always behind too, and is blamed for that.
-type FewLines = List<Line> where it.size <= 8
-type Lag = Int where 0 <= it <= 40
-
+// This tests blame, but it has to reach inside the simulation to bring devices back.
 test "wherever a match is cut off, bringing back just those that hold it up finishes it" (
   lines: FewLines,
   seed: u64,

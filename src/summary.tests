@@ -1,43 +1,9 @@
-import ./blame { Holdup }
-import ./drawn_matches { DrawnMatch, Line, Pace }
+import ./drawn_matches { DrawnMatch, Line }
 import ./faults { Conditions }
 import ./record { Record, Row }
 import ./report { Content, Reference }
-import ./runs { Run, watch }
+import ./runs { Run }
 import ./simulation { Entry }
-
-test "a run that doesn't finish blames someone, and only devices that were left silent" (
-  lines: List<Line>,
-  seed: u64,
-) {
-  // With few reports, a device is often silent without being behind.
-  plain_lines =
-    lines.map(line => Line { ticks: line.ticks, official: line.official, verb: line.verb })
-  kick_off = Line { ticks: 0, official: :ann, verb: :report }
-  text = DrawnMatch([kick_off] + plain_lines, :fast, text_count: 1).text
-  var is_down = [false; 3], is_cut_off = [false; 3]
-  for line in lines.sorted_by(each_line => each_line.ticks) {
-    id = Pace.fast.device_of(line.official)
-    if line.verb is :crash | :restart { is_down[id] = line.verb == :crash }
-    if line.verb is :disconnect | :reconnect { is_cut_off[id] = line.verb == :disconnect }
-  }
-
-  conditions = Conditions { loss: 20.0, repeat: 20.0, delay: 50ms, crash: 0.0, downtime: 1ms }
-  var announced = List<Holdup?>.filled(3, none)
-  run = watch(text, conditions, seed, 30s, (_, entries) => {
-    for entry in entries {
-      if entry.happening is :waiting(holdup) { announced[entry.device] = holdup }
-    }
-  })
-
-  expect blame.culprits(run).is_empty() == run.is_complete()
-  expect blame.culprits(run).all(id => is_down[id] or is_cut_off[id])
-
-  // Each wait that has lasted was also announced as the run went on.
-  for id in 0..3 {
-    if blame.holdup_of(run, id) is some(holdup) { expect announced[id] == holdup }
-  }
-}
 
 const names: List<Text> = ["ann", "bob", "cy"]
 
