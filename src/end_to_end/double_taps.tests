@@ -178,6 +178,25 @@ test "the count of double taps has commas" {
   expect run.stdout.lines().get(2) == "Double taps ignored: 1,500."
 }
 
+test "tabs, spaces at the end and a Windows editor's marks don't hide a double tap" {
+  input = "\u{FEFF}devices a b\r\n12:00\ta\treport\tOwn\tgoal \r\n"
+    + "12:00.4 a report Own goal\r\n13:00 b withdraw a 12:00\r\n"
+
+  expect play_calmly(input, "--show summary --record --double-tap 1s") == finished("""
+    The run ended at 13:00.500.
+    Messages: 4 sent, 0 lost, 0 repeated. Crashes: 0.
+    Double taps ignored: 1.
+
+    #  stamp  author  released by  report
+    1      1  a       2 of 2       Own goal
+    2      5  b       2 of 2       withdraws a 12:00.000
+
+    Every device released the same 2 reports.
+
+    Final record: 0 standing, 1 withdrawn.
+    """)
+}
+
 // Double taps and corrections
 
 test "a repeated correction is filed, and doesn't come between two taps" {

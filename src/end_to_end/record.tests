@@ -150,3 +150,33 @@ test "of two amendments made at the same time, the last in the log stands" {
     00:00.000  a       a           Goal, Rovers 9
     """)
 }
+
+test "a tie goes by the bytes of the names, in the log and in the record" {
+  input = """
+    devices ar2 ann ar10 Zoe
+    0:01 ar2 report Offside
+    0:01 ann report Foul
+    0:01 ar10 report Corner
+    0:01 Zoe report Handball
+    """
+
+  expect play_calmly(input, "--show summary --record") == finished("""
+    The run ended at 00:01.500.
+    Messages: 48 sent, 0 lost, 0 repeated. Crashes: 0.
+
+    #  stamp  author  released by  report
+    1      1  Zoe     4 of 4       Handball
+    2      1  ann     4 of 4       Foul
+    3      1  ar10    4 of 4       Corner
+    4      1  ar2     4 of 4       Offside
+
+    Every device released the same 4 reports.
+
+    Final record: 4 standing, 0 withdrawn.
+    time       author  amended by  report
+    00:01.000  Zoe     -           Handball
+    00:01.000  ann     -           Foul
+    00:01.000  ar10    -           Corner
+    00:01.000  ar2     -           Offside
+    """)
+}

@@ -54,6 +54,11 @@ test "a control character at either end of a line is refused" {
   expect officials("-", input) == refusal("line {line_number}: the line has a control character")
 }
 
+test "a direction mark is refused as a control character" {
+  expect officials("-", "devices a b\n0:01 a report Goal\u{200F} 9\n")
+    == refusal("line 2: the line has a control character")
+}
+
 test "a remark among the devices is refused" {
   (input, line_number) = each(
     ("devices ann bob # both on\n0:01 ann report Foul\n", 1),

@@ -1,6 +1,6 @@
 // What the command prints as a match goes on, at each level of --show.
 import server/scenarios
-import ./command { officials, play_calmly, unfinished }
+import ./command { finished, officials, play_calmly, unfinished }
 
 with scenarios
 
@@ -97,4 +97,54 @@ test "showing less of a run leaves out lines, and changes nothing else" {
     everything.lines().filter(line => not line.contains("  -> ") and not line.contains("  <- "))
   expect officials("derby.txt --show events").stdout.lines() == events
   expect officials("derby.txt --show summary").stdout == everything.cut_text("\n\n").1
+}
+
+test "a wait for a disconnected device is announced, and ends at the resend after it's back" {
+  input = """
+    devices referee video
+    10:00 video disconnect
+    10:01 referee report Goal, Rovers 9
+    10:04.200 video reconnect
+    """
+
+  expect play_calmly(input) == finished("""
+    10:00.000  video    is disconnected
+    10:01.000  referee  files 1/referee: Goal, Rovers 9
+    10:03.000  referee  waits for video (disconnected): 1/referee isn't acknowledged by video
+    10:04.200  video    is reconnected
+    10:04.501  video    releases 1/referee as #1
+    10:04.502  referee  releases 1/referee as #1
+
+    The run ended at 10:05.000.
+    Messages: 9 sent, 0 lost, 0 repeated. Crashes: 0.
+
+    #  stamp  author   released by  report
+    1      1  referee  2 of 2       Goal, Rovers 9
+
+    Every device released the same 1 report.
+    """)
+}
+
+test "a repeated message is shown twice as it arrives, and is answered once" {
+  input = "devices ann bob\n0:01 bob report Goal\n"
+  options = "--loss 0 --repeat 100 --crash 0 --delay 1ms --show messages"
+  expect officials("- {options}", input) == finished("""
+    00:01.000  bob  files 1/bob: Goal
+    00:01.000  bob  -> ann stamp 2, holds [0, 1], report 1/bob (repeated)
+    00:01.001  ann  <- bob stamp 2, holds [0, 1], report 1/bob
+    00:01.001  ann  releases 1/bob as #1
+    00:01.001  ann  -> bob stamp 4, holds [0, 1] (repeated)
+    00:01.001  ann  <- bob stamp 2, holds [0, 1], report 1/bob
+    00:01.002  bob  <- ann stamp 4, holds [0, 1]
+    00:01.002  bob  releases 1/bob as #1
+    00:01.002  bob  <- ann stamp 4, holds [0, 1]
+
+    The run ended at 00:01.500.
+    Messages: 2 sent, 0 lost, 2 repeated. Crashes: 0.
+
+    #  stamp  author  released by  report
+    1      1  bob     2 of 2       Goal
+
+    Every device released the same 1 report.
+    """)
 }
