@@ -3,18 +3,30 @@
 import ./report { NodeId, Reference }
 import ./script { Cue }
 
+spec fn is_report(cue: Cue) -> Bool { cue.action is :make(:original(_, _)) }
+
+spec fn are_same_words(a: Cue, b: Cue) -> Bool {
+  a.action is :make(:original(_, a_text))
+    and b.action is :make(:original(_, b_text))
+    and a_text == b_text
+}
+
+spec fn corrects(cue: Cue, original: Reference) -> Bool {
+  cue.action is :make(:amendment(_, target, _) | :withdrawal(target)) and target == original
+}
+
 spec fn repeats(cue: Cue, earlier: Cue?, window: Duration) -> Bool {
-  earlier is some(first) and first.action == cue.action and cue.at - first.at <= window
+  earlier is some(first) and are_same_words(first, cue) and cue.at - first.at <= window
 }
 
 // A first tap is a report that isn't a double tap. This is the official's last one before `end`.
 spec fn last_first_tap(cues: [Cue], end: Int, official: NodeId, window: Duration) -> Cue? {
   decreases end
-  claim if result is some(first) { first.action is :report(_) }
+  claim if result is some(first) { is_report(first) }
 
   cue = try cues.get(end - 1)
   earlier = last_first_tap(cues, end - 1, official, window)
-  is_own_report = cue.device == official and cue.action is :report(_)
+  is_own_report = cue.device == official and is_report(cue)
   if is_own_report and not repeats(cue, earlier, window) { cue } else { earlier }
 }
 
@@ -23,9 +35,7 @@ spec fn is_double_tap(cues: [Cue], index: Int, window: Duration) -> Bool {
 }
 
 spec fn is_corrected(cues: [Cue], original: Reference) -> Bool {
-  any cue in cues {
-    cue.action is :amend(target, _) | :withdraw(target) and target == original
-  }
+  any cue in cues { corrects(cue, original) }
 }
 
 // Returns the positions of the cues to ignore. The cues are in the order that they play.
@@ -36,18 +46,19 @@ pub fn find(cues: [Cue], window: Duration) -> Set<Size> {
         and not is_corrected(cues, Reference { author: cue.device, made_at: cue.at }))
   }
 
-  // No incident is lost: only a report is ignored, and its official's same words still stand.
+  // Only a report is ignored, and only if its official made an earlier one in the same words that
+  // isn't. That one may still be amended or withdrawn.
   claim every index in result {
-    index < cues.size and cues[index].action is :report(_) and any earlier in 0..index {
+    index < cues.size and is_report(cues[index]) and any earlier in 0..index {
       not result.has(earlier)
         and cues[earlier].device == cues[index].device
-        and cues[earlier].action == cues[index].action
+        and are_same_words(cues[earlier], cues[index])
     }
   }
 
   // No correction is left waiting for an original that will never be filed.
   claim every cue in cues {
-    if cue.action is :amend(target, _) | :withdraw(target) {
+    if cue.action is :make(:amendment(_, target, _) | :withdrawal(target)) {
       every index in result { not cues[index].is_named_by(target) }
     }
   }
@@ -59,7 +70,7 @@ pub fn find(cues: [Cue], window: Duration) -> Set<Size> {
     invariant every official, last in last_first_taps {
       last < index
         and cues[last].device == official
-        and cues[last].action is :report(_)
+        and is_report(cues[last])
         and not ignored.has(last)
     }
 
@@ -74,10 +85,10 @@ pub fn find(cues: [Cue], window: Duration) -> Set<Size> {
           and not corrected.has(Reference { author: cues[done].device, made_at: cues[done].at }))
     }
 
-    if cue.action is not :report(_) { continue }
+    reference = cue.reference() else continue
     if last_first_taps.get(cue.device) is some(last) and is_repeat(cue, cues[last], window) {
       // A correction can only be filed after its original, so ignoring that would strand it.
-      if not corrected.has(Reference { author: cue.device, made_at: cue.at }) { ignored.add(index) }
+      if not corrected.has(reference) { ignored.add(index) }
     } else {
       last_first_taps[cue.device] = index
     }
@@ -96,7 +107,7 @@ pub proof fn correction_affects_only_its_original(
   window: Duration,
 ) {
   require added < after.size, before == after[..added] + after[added + 1..]
-  require after[added].action is :amend(named, _) | :withdraw(named) and named == target
+  require corrects(after[added], target)
   claim every index, cue in before {
     if not cue.is_named_by(target) {
       find(before, window).has(index)
@@ -121,7 +132,7 @@ proof fn only_reports_decide_first_taps(
   window: Duration,
 ) {
   require added < after.size, before == after[..added] + after[added + 1..]
-  require after[added].action is not :report(_), 0 <= end <= before.size
+  require not is_report(after[added]), 0 <= end <= before.size
 
   spec last = last_first_tap(before, end, official, window)
   claim if end <= added { last_first_tap(after, end, official, window) == last }
@@ -133,16 +144,13 @@ proof fn only_reports_decide_first_taps(
 }
 
 fn is_repeat(cue: Cue, earlier: Cue, window: Duration) -> Bool {
-  cue.action == earlier.action and cue.at - earlier.at <= window
+  :make(:original(_, text)) = cue.action else return false
+  :make(:original(_, earlier_text)) = earlier.action else return false
+  text == earlier_text and cue.at - earlier.at <= window
 }
 
 fn correction_targets(cues: [Cue]) -> Set<Reference> {
   claim every original: Reference { result.has(original) == is_corrected(cues, original) }
 
-  var targets = Set<Reference>()
-  for cue in cues {
-    if cue.action is :amend(target, _) | :withdraw(target) { targets.add(target) }
-  }
-
-  targets
+  Set.of(cues.filter_map(cue => cue.target()))
 }

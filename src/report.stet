@@ -23,6 +23,12 @@ pub fn Content.target(self) -> Reference? {
   }
 }
 
+// Returns how a correction would name this, or none if it's a correction itself.
+pub fn Content.reference(self, author: NodeId) -> Reference? {
+  :original(made_at, _) = self else return none
+  Reference { author, made_at }
+}
+
 pub data Report {
   author: NodeId,
   number: Size,  // How many reports the author had filed before this one. It reveals a gap.
@@ -34,11 +40,7 @@ pub spec fn Report.is_named_by(self, target: Reference) -> Bool {
   @author == target.author and @content is :original(made_at, _) and made_at == target.made_at
 }
 
-// Returns how a correction would name this report, or none if it's a correction itself.
-pub fn Report.reference(self) -> Reference? {
-  :original(made_at, _) = @content else return none
-  Reference { author: @author, made_at }
-}
+pub fn Report.reference(self) -> Reference? { @content.reference(@author) }
 
 pub fn Report.precedes(self, other: Report) -> Bool {
   claim result == (@stamp < other.stamp or (@stamp == other.stamp and @author < other.author))

@@ -1,19 +1,31 @@
 // Reads the script of a match: which devices there are, and what happens to them and when.
 import ./match_time
-import ./report { NodeId, Reference }
+import ./report { Content, NodeId, Reference }
 
 const max_devices = 100
 
-pub type Action =
-  | report(Text)
-  | amend(Reference, Text)
-  | withdraw(Reference)
-  | crash
-  | restart
-  | disconnect
-  | reconnect
+// The official makes a report or a correction, or else something happens to the device.
+pub type Action = make(Content) | crash | restart | disconnect | reconnect
 
-pub data Cue { at: Duration, device: NodeId, action: Action }
+pub data Cue { at: Duration, device: NodeId, action: Action } where action.agrees_with(at)
+
+// A report or an amendment carries the time of its line.
+fn Action.agrees_with(self, at: Duration) -> Bool {
+  :make(:original(made_at, _) | :amendment(made_at, _, _)) = self else return true
+  made_at == at
+}
+
+// Returns the original that this corrects, or none if it isn't a correction.
+pub fn Cue.target(self) -> Reference? {
+  :make(content) = @action else return none
+  content.target()
+}
+
+// Returns how a correction would name this, or none if it isn't a `report` line.
+pub fn Cue.reference(self) -> Reference? {
+  :make(content) = @action else return none
+  content.reference(@device)
+}
 
 pub type Script {
   pub readonly names: List<Text>,  // Indexed by NodeId.
@@ -84,12 +96,12 @@ pub fn parse(text: Str) -> Script {
 }
 
 pub spec fn Cue.is_named_by(self, target: Reference) -> Bool {
-  @action is :report(_) and @device == target.author and @at == target.made_at
+  @action is :make(:original(_, _)) and @device == target.author and @at == target.made_at
 }
 
 // The cue isn't a correction, or else it names exactly one report, which plays before it.
 spec fn has_valid_target(cues: [Cue], index: Int) -> Bool {
-  (:amend(target, _) | :withdraw(target)) = cues[index].action else return true
+  :make(:amendment(_, target, _) | :withdrawal(target)) = cues[index].action else return true
   any original in 0..cues.size {
     cues[original].is_named_by(target)
       and (every other, cue in cues { other == original or not cue.is_named_by(target) })
@@ -117,13 +129,12 @@ fn find_bad_correction(cues: [Cue]) -> Size? {
 
     invariant every target in ambiguous { positions.has(target) }
 
-    if cue.action is not :report(_) { continue }
-    reference = Reference { author: cue.device, made_at: cue.at }
+    reference = cue.reference() else continue
     if positions.has(reference) { ambiguous.add(reference) } else { positions[reference] = index }
   }
 
   for index, cue in cues {
-    (:amend(target, _) | :withdraw(target)) = cue.action else continue
+    target = cue.target() else continue
     original = positions.get(target) else return index
     if ambiguous.has(target) or (cue.at, index) < (target.made_at, original) { return index }
   }
@@ -165,30 +176,27 @@ fn parse_cue(line: Str, names: [Text]) -> Cue {
   (time, after_time) = first_word(line)
   (name, after_name) = first_word(after_time)
   (verb, text) = first_word(after_name)
-  Cue {
-    at: match_time.parse(time) else fail Problem.bad_time,
-    device: parse_device(name, names),
-    action: parse_action(verb, text, names),
-  }
+  at = match_time.parse(time) else fail Problem.bad_time
+  Cue { at, device: parse_device(name, names), action: parse_action(verb, text, at, names) }
 }
 
 fn parse_device(name: Str, names: [Text]) -> NodeId {
   names.find_where(each_name => each_name == name) else fail Problem.unknown_device
 }
 
-fn parse_action(verb: Str, text: Str, names: [Text]) -> Action {
+fn parse_action(verb: Str, text: Str, at: Duration, names: [Text]) -> Action {
   action: Action = match verb {
     "report" if text.is_empty() => fail Problem.empty_report
-    "report" => return :report(text)
+    "report" => return :make(:original(at, text))
     "amend" => {
       (target, new_text) = parse_reference(text, names)
       if new_text.is_empty() { fail Problem.empty_report }
-      return :amend(target, new_text)
+      return :make(:amendment(at, target, new_text))
     }
     "withdraw" => {
       (target, rest) = parse_reference(text, names)
       if not rest.is_empty() { fail Problem.extra_text }
-      return :withdraw(target)
+      return :make(:withdrawal(target))
     }
     "crash" => :crash
     "restart" => :restart

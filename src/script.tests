@@ -13,7 +13,7 @@ test "names are sorted, and cues are put in order of time" {
   expect script.names == ["Video", "fourth", "referee"]
   expect script.cues == [
     Cue { at: 0s, device: 0, action: :disconnect },
-    Cue { at: 60500ms, device: 2, action: :report("Foul by #7,  à la Zidane") },
+    Cue { at: 60500ms, device: 2, action: :make(:original(60500ms, "Foul by #7,  à la Zidane")) },
     Cue { at: 2m, device: 1, action: :crash },
     Cue { at: 2m, device: 1, action: :restart },
     Cue { at: 90m, device: 0, action: :reconnect },
@@ -57,7 +57,8 @@ test "each cue goes to its own device, and those with the same time stay in the 
   var text = "devices ar2 Émile ann Zoe ar10\n", by_second = List.filled(3, List<Cue>())
   for index, line in lines + lines + lines + lines {
     text.add("0:0{line.second} {names_in_order[line.device]} report #{index}\n")
-    cue = Cue { at: line.second * 1s, device: line.device, action: :report("#{index}") }
+    at = line.second * 1s
+    cue = Cue { at, device: line.device, action: :make(:original(at, "#{index}")) }
     by_second[line.second].push(cue)
   }
 
@@ -178,8 +179,8 @@ test "a correction names its original by author and time" {
 
   goal = Reference { author: 1, made_at: 1s }
   expect script.cues[1..] == [
-    Cue { at: 2s, device: 0, action: :amend(goal, "Own goal,  #4") },
-    Cue { at: 3s, device: 1, action: :withdraw(goal) },
+    Cue { at: 2s, device: 0, action: :make(:amendment(2s, goal, "Own goal,  #4")) },
+    Cue { at: 3s, device: 1, action: :make(:withdrawal(goal)) },
   ]
 }
 

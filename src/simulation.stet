@@ -60,8 +60,9 @@ pub type Happening =
 
 pub data Entry { at: Duration, device: NodeId, happening: Happening }
 
+// A cue is boxed to keep events small, since the agenda can hold millions of arrivals.
 type Event =
-  | cue(Cue)
+  | cue(Box<Cue>)
   | double_tap(NodeId, Text)
   | arrival(PacketId)
   | timer(NodeId)
@@ -112,8 +113,8 @@ pub fn Simulation.new(
   ignored = double_tap_window.map(window => double_tap.find(script.cues, window)) else Set()
   for index, cue in script.cues {
     event: Event = match cue.action {
-      :report(text) if ignored.has(index) => :double_tap(cue.device, text)
-      else => :cue(cue)
+      :make(:original(_, text)) if ignored.has(index) => :double_tap(cue.device, text)
+      else => :cue(Box.of(cue))
     }
 
     simulation.schedule(cue.at, event)
@@ -162,9 +163,7 @@ pub fn Simulation.is_complete(self) -> Bool {
 fn Simulation.play(edit self, cue: Cue) {
   id = cue.device
   match cue.action {
-    :report(text) => @file_or_keep(id, :original(cue.at, text))
-    :amend(target, text) => @file_or_keep(id, :amendment(cue.at, target, text))
-    :withdraw(target) => @file_or_keep(id, :withdrawal(target))
+    :make(content) => @file_or_keep(id, content)
     :crash => @crash(id, :off)
     :restart => {
       @crash(id, :off)
