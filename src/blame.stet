@@ -7,18 +7,10 @@
 //
 // A function's spec is just above it. The code never calls one, so that a slip can't change both.
 import ./cluster { Cluster, log_waits_for_everyone, released_counts_what_is_in_the_log }
+import ./device { Status }
 import ./node { Node, Obstacle }
 import ./report { NodeId, Report }
 import ./simulation { Simulation }
-
-// A device that's recovering is on and connected, but has only just restarted, so it may still be
-// making up for the answers that it missed or forgot.
-pub table Status | label: Str {
-  running        | "running"
-  recovering     | "recovering from a crash"
-  disconnected   | "disconnected"
-  down           | "down"
-}
 
 pub data Holdup {
   report: Report,                       // The next in line.

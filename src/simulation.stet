@@ -1,47 +1,19 @@
 // Plays a script on a cluster, in simulated time. This decides only when things happen. What a node
 // does about them is in node.stet, and nothing here can reach a node except through the Cluster.
 import ./cluster { Cluster, PacketId }
+import ./device { Device, Power }
 import ./double_tap
 import ./faults { Faults }
-import ./blame { Holdup, Status }
+import ./announcer { Announcer }
+import ./blame { Holdup }
 import ./node { Message }
-import ./notebook { Notebook }
 import ./report { Content, NodeId, Report }
 import ./script { Cue, Script }
 
 const resend_interval = 500ms
 
-// A wait, or a change in its cause, has to last this long to be announced. Most are over sooner.
-const resends_before_announcing = 4
-
 // For this long after a restart, a missing answer is put down to the crash and not to the network.
 const recovery_time = 2s
-
-// A device that crashed at random comes back by itself. One that's off waits for the script.
-pub type Power = on | rebooting(until: Duration) | off
-
-pub data Device {
-  power: Power = :on,
-  is_connected: Bool = true,
-  recovering_until: Duration = 0s,
-  notebook: Notebook = Notebook(),
-  is_timer_set: Bool = false,
-  awaited: Report? = none,  // The next in line, at the last resend.
-  announced: Holdup? = none,
-  unannounced_resends: Int = 0,  // How many in a row, for that report, found some other holdup.
-}
-
-pub fn Device.is_reachable(self) -> Bool { @power == :on and @is_connected }
-
-pub fn Device.status(self, now: Duration) -> Status {
-  claim (result == :down) == (@power is :off | :rebooting(_))
-  claim (result == :disconnected) == (@power is :on and not @is_connected)
-  claim (result == :running) == (@power is :on and @is_connected and now >= @recovering_until)
-
-  if @power != :on { return :down }
-  if not @is_connected { return :disconnected }
-  if now < @recovering_until { :recovering } else { :running }
-}
 
 pub type Happening =
   | filed(Report)
@@ -78,6 +50,7 @@ pub type Simulation {
   pub readonly devices: List<Device>,
   pub readonly now: Duration = 0s,
   pub readonly double_tap_window: Duration?,
+  announcers: List<Announcer>,  // One for each device.
   deadline: Duration,
   faults: Faults,
   agenda: Heap<Scheduled> = Heap(),
@@ -106,6 +79,7 @@ pub fn Simulation.new(
     cluster: Cluster(script.names.size),
     devices: List.filled(script.names.size, Device {}),
     double_tap_window,
+    announcers: List.filled(script.names.size, Announcer()),
     deadline: (script.cues.last()?.at else 0s) + overtime,
     faults,
   }
@@ -233,22 +207,8 @@ fn Simulation.ring_timer(edit self, id: NodeId) {
   if @devices[id].power != :on { return }
   @cluster.resend(id)
   @run_node(id)
-  @announce_wait(id)
-}
-
-// Says what the holdup is, once the last announcement has been out of date for long enough. It
-// doesn't wait for the holdup to settle, since it may never do so.
-fn Simulation.announce_wait(edit self, id: NodeId) {
-  current = blame.holdup_of(self, id) else return
-  edit device = @devices[id]
-  earlier_resends = if device.awaited == current.report { device.unannounced_resends } else { 0 }
-  device.unannounced_resends = if device.announced == current { 0 } else { earlier_resends + 1 }
-  device.awaited = current.report
-  if device.unannounced_resends < resends_before_announcing { return }
-
-  device.announced = current
-  device.unannounced_resends = 0
-  @record(id, :waiting(current))
+  holdup = blame.holdup_of(self, id) else return
+  if @announcers[id].should_announce(holdup) { @record(id, :waiting(holdup)) }
 }
 
 fn Simulation.crash(edit self, id: NodeId, power: Power) {

@@ -1,6 +1,7 @@
 // Puts what happens in a run into words. `names` has each device's name, by id.
 import unicode
-import ./blame { Holdup, Status }
+import ./blame { Holdup }
+import ./device { Status }
 import ./match_time
 import ./node { Message, Obstacle }
 import ./report { Content, Reference, Report }
