@@ -220,7 +220,8 @@ pub fn Cluster.lose(edit self, packet: PacketId) {
   _ = @in_flight.swap_remove(packet) else never
 }
 
-pub fn Cluster.deliver(edit self, packet: PacketId) {
+// Returns the reports that are new on the receiver's disk.
+pub fn Cluster.deliver(edit self, packet: PacketId) -> ignorable List<Report> {
   require @in_flight.has(packet)
   claim never panics except [one_more]
   claim @has_same_filings_as(old self)
@@ -231,6 +232,7 @@ pub fn Cluster.deliver(edit self, packet: PacketId) {
     and @nodes[message.to].has_taken_in(message, old @nodes[message.to])
 
   message = @in_flight.swap_remove(packet) else never
-  @nodes[message.to].receive(message)
+  new_reports = @nodes[message.to].receive(message)
   proof step_keeps_consistency(old @nodes, @nodes, message.to)
+  new_reports
 }

@@ -105,6 +105,19 @@ test "after any mix of faults, the proved way to recover ends in the agreed orde
   for node in trial.cluster.nodes { expect node.journal.log == trial.agreed_order() }
 }
 
+test "a delivery returns just the reports that are new on the receiver's disk" {
+  var cluster = Cluster(2)
+  foul = cluster.file(0, original("foul"))
+  first = cluster.send_next(0) else panic("node 1 is due the foul")
+  goal = cluster.file(0, original("goal"))
+  both = cluster.send_next(0) else panic("node 1 is due both reports")
+  repeated = cluster.repeat(both)
+
+  expect cluster.deliver(first) == [foul]
+  expect cluster.deliver(both) == [goal]
+  expect cluster.deliver(repeated) == []
+}
+
 test "a crash keeps the disk, and forgets acknowledgments and unsent messages" {
   var cluster = Cluster(2)
   cluster.file(0, original("foul"))

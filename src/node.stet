@@ -137,13 +137,15 @@ pub spec fn Node.has_taken_in(self, message: Message, earlier: Node) -> Bool {
     and (message.reports.first()?.number != needed or @journal.held[peer].size > needed)
 }
 
-// Takes in a message, which may be late, out of order or a repeat.
-pub fn Node.receive(edit self, message: Message) {
+// Takes in a message, which may be late, out of order or a repeat. Returns the reports that are
+// new.
+pub fn Node.receive(edit self, message: Message) -> ignorable List<Report> {
   require message.to == @journal.owner, message.from != @journal.owner
   require message.acknowledgment.counts.size == @latest.size
   proved require every report in message.reports { report.author == message.from }
   claim @kept_log_of(old self) and @journal.clock > message.acknowledgment.stamp
   claim @has_taken_in(message, old self)
+  claim @journal.held[message.from] == old @journal.held[message.from] + result
   claim every peer in 0..@latest.size {
     @latest[peer] == old @latest[peer]
       or (peer == message.from and @latest[peer] == message.acknowledgment)
@@ -168,6 +170,8 @@ pub fn Node.receive(edit self, message: Message) {
     @update_everyone()
     if @is_missing_reports_of(peer) { @due[peer] = :question }
   }
+
+  @journal.held[peer][held_before..]
 }
 
 // Asks again each peer that holds up the log, or hasn't acknowledged all of this node's reports.

@@ -186,11 +186,7 @@ fn Simulation.arrive(edit self, packet: PacketId) {
   }
 
   @record(id, :received(message))
-  held_before = @cluster.nodes[id].journal.held[message.from].size
-  @cluster.deliver(packet)
-  for report in @cluster.nodes[id].journal.held[message.from][held_before..] {
-    @devices[id].notebook.notice(report)
-  }
+  for report in @cluster.deliver(packet) { @devices[id].notebook.notice(report) }
 
   // A random crash strikes at an awkward moment: the message is saved, but not yet answered.
   if @faults.crash_downtime() is some(downtime) {
