@@ -10,7 +10,8 @@ import ./faults { Conditions, Faults, Percent, Span }
 import ./record { Record }
 import ./script { Script }
 import ./simulation { Simulation }
-import ./summary { Tally }
+import ./summary
+import ./tally { Tally }
 import ./timeline { Detail }
 
 // Plays a match script on devices that release their reports in one agreed order.
@@ -49,7 +50,7 @@ fn play(match_script: Script, options: Options) -> u8 {
   conditions = Conditions { loss, repeat, delay, crash, downtime }
   faults = Faults(conditions, options.seed)
   var run = Simulation(match_script, faults, options.overtime, options.double_tap)
-  var tally = Tally()
+  var tally = Tally(shows_double_taps: options.double_tap is not none)
   while run.step() is some(entries) {
     for entry in entries {
       tally.add(entry.happening)

@@ -49,7 +49,6 @@ pub type Simulation {
   pub readonly cluster: Cluster,
   pub readonly devices: List<Device>,
   pub readonly now: Duration = 0s,
-  pub readonly double_tap_window: Duration?,
   announcers: List<Announcer>,  // One for each device.
   deadline: Duration,
   faults: Faults,
@@ -78,7 +77,6 @@ pub fn Simulation.new(
   var simulation = Simulation {
     cluster: Cluster(script.names.size),
     devices: List.filled(script.names.size, Device {}),
-    double_tap_window,
     announcers: List.filled(script.names.size, Announcer()),
     deadline: (script.cues.last()?.at else 0s) + overtime,
     faults,

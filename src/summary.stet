@@ -3,39 +3,12 @@ import unicode
 import ./blame
 import ./match_time
 import ./report { NodeId, Report }
-import ./simulation { Happening, Simulation }
+import ./simulation { Simulation }
+import ./tally { Tally }
 import ./timeline
 
-// Counts the faults in a run, so that a reader can see what the rules were up against.
-pub type Tally {
-  sent: Int = 0,
-  lost: Int = 0,
-  repeated: Int = 0,
-  crashes: Int = 0,
-  double_taps: Int = 0,
-}
-
-pub fn Tally.new() -> Tally { Tally {} }
-
-pub fn Tally.add(edit self, happening: Happening) {
-  if happening is :crashed { @crashes += 1 }
-  if happening is :ignored(_) { @double_taps += 1 }
-  if happening is :sent(_, copies) {
-    @sent += 1
-    if copies == 0 { @lost += 1 }
-    if copies > 1 { @repeated += 1 }
-  }
-}
-
 pub fn describe(run: Simulation, tally: Tally, names: [Text]) -> Text {
-  var text = "The run ended at {match_time.format(run.now)}.\n"
-  text.add("Messages: {tally.sent} sent, {tally.lost} lost, {tally.repeated} repeated. ")
-  text.add("Crashes: {tally.crashes}.\n")
-  if run.double_tap_window is not none {
-    text.add("Double taps ignored: {tally.double_taps.with_commas()}.\n")
-  }
-
-  text.add("\n")
+  var text = "The run ended at {match_time.format(run.now)}.\n{tally.describe()}\n\n"
   rows = report_rows(run, names)
   if not rows.is_empty() {
     heading: List<Text> = ["#", "stamp", "author", "released by", "report"]

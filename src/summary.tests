@@ -97,7 +97,9 @@ test "wherever a run is cut off, its summary and its record agree with its timel
   var spectator = Spectator {}
   for entry in entries { spectator.watch(entry) }
 
-  shown = describe(run, Tally(), names).lines().map(line => line.words().list().join(" "))
+  shown = describe(run, Tally(shows_double_taps: false), names)
+    .lines()
+    .map(line => line.words().list().join(" "))
   expect shown.filter(line => line.contains("incident") or line.contains("withdraws"))
     == spectator.rows()
 
