@@ -29,7 +29,7 @@ pub fn Notebook.keep(edit self, content: Content, lacks: Reference?) {
 }
 
 // Call this with each report that's new on the device's disk, so that its corrections stop waiting.
-pub fn Notebook.notice(edit self, report: Report) {
+pub fn Notebook.unblock_corrections_of(edit self, report: Report) {
   reference = report.reference() else return
   serials = @waiting.swap_remove(reference) else return
   for serial in serials { @ready.push(serial, is_older) }

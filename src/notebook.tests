@@ -19,7 +19,7 @@ test "notes come out in the order made, skipping those that must still wait" (st
       }
       :get_original(second) => {
         content = Content.original(second * 1s, "foul")
-        notebook.notice(Report {
+        notebook.unblock_corrections_of(Report {
           author: 0,
           number: held.size,
           stamp: index,

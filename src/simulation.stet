@@ -1,11 +1,11 @@
 // Plays a script on a cluster, in simulated time. This decides only when things happen. What a node
 // does about them is in node.stet, and nothing here can reach a node except through the Cluster.
+import ./announcer { Announcer }
+import ./blame { Holdup }
 import ./cluster { Cluster, PacketId }
 import ./device { Device, Power }
 import ./double_tap
 import ./faults { Faults }
-import ./announcer { Announcer }
-import ./blame { Holdup }
 import ./node { Message }
 import ./report { Content, NodeId, Report }
 import ./script { Cue, Script }
@@ -15,10 +15,12 @@ const resend_interval = 500ms
 // For this long after a restart, a missing answer is put down to the crash and not to the network.
 const recovery_time = 2s
 
+// Why an official can't file something yet.
+pub type KeptBecause = device_is_down | original_is_missing
+
 pub type Happening =
   | filed(Report)
-  | noted(Content)
-  | lacks_original(Content)
+  | kept(Content, KeptBecause)
   | ignored(Text)
   | released(position: Size, Report)
   | waiting(Holdup)
@@ -110,7 +112,7 @@ pub fn Simulation.step(edit self) -> List<Entry>? {
   @now = next.at
   match next.event {
     :cue(cue) => @play(cue)
-    :double_tap(id, text) => @record(id, :ignored(text))
+    :double_tap(id, text) => @add_entry(id, :ignored(text))
     :arrival(packet) => @arrive(packet)
     :timer(id) => @ring_timer(id)
     :reboot(id) => @restart(id)
@@ -143,11 +145,11 @@ fn Simulation.play(edit self, cue: Cue) {
     }
     :disconnect => {
       @devices[id].is_connected = false
-      @record(id, :disconnected)
+      @add_entry(id, :disconnected)
     }
     :reconnect => {
       @devices[id].is_connected = true
-      @record(id, :reconnected)
+      @add_entry(id, :reconnected)
     }
   }
 }
@@ -159,14 +161,14 @@ fn Simulation.file_or_keep(edit self, id: NodeId, content: Content) {
     @file(id, content)
   } else {
     @devices[id].notebook.keep(content, lacks: if can_file { none } else { content.target() })
-    @record(id, if is_on { :lacks_original(content) } else { :noted(content) })
+    @add_entry(id, :kept(content, if is_on { :original_is_missing } else { :device_is_down }))
   }
 }
 
 fn Simulation.file(edit self, id: NodeId, content: Content) {
   report = @cluster.file(id, content)
-  @devices[id].notebook.notice(report)
-  @record(id, :filed(report))
+  @devices[id].notebook.unblock_corrections_of(report)
+  @add_entry(id, :filed(report))
   @run_node(id)
 }
 
@@ -178,13 +180,13 @@ fn Simulation.arrive(edit self, packet: PacketId) {
   message = @cluster.in_flight.get(packet) else panic("each packet arrives once")
   id = message.to
   if not @devices[id].is_reachable() {
-    @record(id, :missed(message))
+    @add_entry(id, :missed(message))
     @cluster.lose(packet)
     return
   }
 
-  @record(id, :received(message))
-  for report in @cluster.deliver(packet) { @devices[id].notebook.notice(report) }
+  @add_entry(id, :received(message))
+  for report in @cluster.deliver(packet) { @devices[id].notebook.unblock_corrections_of(report) }
 
   // A random crash strikes at an awkward moment: the message is saved, but not yet answered.
   if @faults.crash_downtime() is some(downtime) {
@@ -202,13 +204,13 @@ fn Simulation.ring_timer(edit self, id: NodeId) {
   @cluster.resend(id)
   @run_node(id)
   holdup = blame.holdup_of(self, id) else return
-  if @announcers[id].should_announce(holdup) { @record(id, :waiting(holdup)) }
+  if @announcers[id].should_announce(holdup) { @add_entry(id, :waiting(holdup)) }
 }
 
 fn Simulation.crash(edit self, id: NodeId, power: Power) {
   if @devices[id].power == :on {
     @cluster.crash(id)
-    @record(id, :crashed)
+    @add_entry(id, :crashed)
   }
 
   @devices[id].power = power
@@ -217,7 +219,7 @@ fn Simulation.crash(edit self, id: NodeId, power: Power) {
 fn Simulation.restart(edit self, id: NodeId) {
   @devices[id].power = :on
   @devices[id].recovering_until = @now + recovery_time
-  @record(id, :restarted)
+  @add_entry(id, :restarted)
   @cluster.resend(id)
   @run_node(id)
   @file_from_notebook(id)
@@ -226,7 +228,7 @@ fn Simulation.restart(edit self, id: NodeId) {
 // Lets a node release and send all that it can, and keeps its timer going while a report waits.
 fn Simulation.run_node(edit self, id: NodeId) {
   while @cluster.release_next(id) is some(report) {
-    @record(id, :released(@cluster.nodes[id].journal.log.size, report))
+    @add_entry(id, :released(@cluster.nodes[id].journal.log.size, report))
   }
 
   while @cluster.send_next(id) is some(packet) { @transmit(id, packet) }
@@ -239,7 +241,7 @@ fn Simulation.run_node(edit self, id: NodeId) {
 fn Simulation.transmit(edit self, sender: NodeId, packet: PacketId) {
   delays: List<Duration> = if @devices[sender].is_connected { @faults.message_delays() } else { [] }
   message = @cluster.in_flight.get(packet) else panic("the packet was just sent")
-  @record(sender, :sent(message, delays.size))
+  @add_entry(sender, :sent(message, delays.size))
   if delays.is_empty() { @cluster.lose(packet) }
   for index, delay in delays {
     arriving = if index == 0 { packet } else { @cluster.repeat(packet) }
@@ -252,6 +254,6 @@ fn Simulation.schedule(edit self, at: Duration, take event: Event) {
   @agenda.push(Scheduled { at, serial: @scheduled_count, event }, is_sooner)
 }
 
-fn Simulation.record(edit self, device: NodeId, take happening: Happening) {
+fn Simulation.add_entry(edit self, device: NodeId, take happening: Happening) {
   @entries.push(Entry { at: @now, device, happening })
 }

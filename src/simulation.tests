@@ -155,7 +155,7 @@ test "in any match, a device acts only while it's on, and its stamps follow Lamp
   var clocks = [0; 4]
   for (entry, status) in run.entries_with_status() {
     if entry.happening is not (:missed(_) | :disconnected | :reconnected) {
-      expect (status == :down) == (entry.happening is :noted(_) | :restarted)
+      expect (status == :down) == (entry.happening is :kept(_, :device_is_down) | :restarted)
     }
 
     edit clock = clocks[entry.device]
@@ -360,8 +360,15 @@ test "a correction outlasts a crash that strikes as its original arrives" (seed:
   fragile = Conditions { ..calm, crash: 100.0, downtime: 1m }
   run = Run("devices ann bob\n0:00 ann report foul\n0:00 bob withdraw ann 0:00", fragile, seed)
   bobs = run.entries.filter(entry => entry.device == 1 and entry.happening is not :missed(_))
-  expect bobs.map(entry => entry.happening)
-    is [:lacks_original(_), :received(_), :crashed, :restarted, :sent(_, _), :filed(_), ..]
+  expect bobs.map(entry => entry.happening) is [
+    :kept(_, :original_is_missing),
+    :received(_),
+    :crashed,
+    :restarted,
+    :sent(_, _),
+    :filed(_),
+    ..,
+  ]
 }
 
 test "a restart files an official's correction of their own kept report in its turn" {
@@ -385,7 +392,7 @@ test "a restart files an official's correction of their own kept report in its t
 
   // The withdrawal still waits, and has had its line in the timeline.
   expect run.simulation.devices[0].notebook.in_order_made() is [:withdrawal(_)]
-  expect run.entries.all(entry => entry.happening is not :lacks_original(_))
+  expect run.entries.all(entry => entry.happening is not :kept(_, :original_is_missing))
 }
 
 test "in any match, what's made is filed in order, as soon as its device is on and has the original" (
@@ -403,8 +410,8 @@ test "in any match, what's made is filed in order, as soon as its device is on a
           next_number = held[id].count(other => other.author == report.author)
           if report.number == next_number { held[id].push(report) }
         }
-        :noted(content) => kept[id].push(content)
-        :lacks_original(content) => {
+        :kept(content, :device_is_down) => kept[id].push(content)
+        :kept(content, :original_is_missing) => {
           expect not has_original(held[id], content) and not kept[id].has(content)
           kept[id].push(content)
         }

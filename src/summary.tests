@@ -18,7 +18,7 @@ type Spectator {
 fn Spectator.watch(edit self, entry: Entry) {
   id = entry.device
   match entry.happening {
-    :noted(content) | :lacks_original(content) => @unfiled.push((id, content))
+    :kept(content, _) => @unfiled.push((id, content))
     :filed(report) => {
       @filed.push(report)
       if @unfiled.find((id, report.content)) is some(index) { _ = @unfiled.remove(index) }

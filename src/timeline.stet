@@ -5,7 +5,7 @@ import ./device { Status }
 import ./match_time
 import ./node { Message, Obstacle }
 import ./report { Content, Reference, Report }
-import ./simulation { Entry, Happening }
+import ./simulation { Entry, Happening, KeptBecause }
 
 // How much of a run to show. Each level includes those before it.
 pub type Detail = summary | events | messages
@@ -27,11 +27,9 @@ pub fn line(entry: Entry, names: [Text]) -> Text {
 fn describe(happening: Happening, names: [Text]) -> Text {
   match happening {
     :filed(report) => "files {label(report, names)}: {describe_content(report.content, names)}"
-    :noted(content) =>
-      "is down, so its official will file later: {describe_content(content, names)}"
-    :lacks_original(content) => {
+    :kept(content, because) => {
       text = describe_content(content, names)
-      "doesn't hold that report yet, so its official will file later: {text}"
+      "{reason_for_keeping(because)}, so its official will file later: {text}"
     }
     :ignored(text) => "ignores a double tap: {text}"
     :released(position, report) => "releases {label(report, names)} as #{position}"
@@ -44,6 +42,11 @@ fn describe(happening: Happening, names: [Text]) -> Text {
     :received(message) => "<- {names[message.from]} {contents(message, names)}"
     :missed(message) => "<- {names[message.from]} {contents(message, names)} (missed)"
   }
+}
+
+table reason_for_keeping(because: KeptBecause) -> Str {
+  :device_is_down      => "is down"
+  :original_is_missing => "doesn't hold that report yet"
 }
 
 pub fn describe_content(content: Content, names: [Text]) -> Text {
