@@ -27,40 +27,32 @@ None.
 - What a device acknowledged before it went silent may be released, once nothing earlier can be on its
   way. Everything else waits.
 - Names compare byte by byte, so `Zoe` comes before `ann`, and `ar10` before `ar2`.
-- A report made while its device is down is kept by the official, and filed when the device restarts.
-- A disconnected device keeps running and filing. What it sends is lost, and what arrives is missed.
 - `restart` on a running device crashes it first. `crash` on one that's down keeps it down until the
   script restarts it, even if it was about to come back from a random crash.
-- A random crash strikes after a message is saved and before it's answered. Its chance is for each
-  message, so a larger cluster crashes more often, and takes longer to finish.
+- A random crash strikes after a message is saved and before it's answered.
 - Script lines may be in any order of time. Those with the same time happen in the order written.
 - A tab counts as a space. Any other control character is refused anywhere in a line, even at either end,
   in a comment or with nothing else. So is a carriage return that isn't directly before a line feed.
-  CR LF line ends and an opening byte-order mark are accepted.
-- A name is one word. A no-break space or another Unicode space is part of a word, and doesn't end it.
+  An opening byte-order mark is accepted.
 - A `devices` line with several problems is refused for the first of these: a control character, no
   `devices` or no names, a name that begins with `#`, more than 100 names, a repeated name.
 - A wait is announced once the same report has waited for four resends, which is about 2 seconds,
   even if the cause keeps changing. It's announced again when that has been out of date for as long.
 - Simulated time stops after about 36,000 years, which cuts short any overtime beyond that.
 - If a peer can't acknowledge a report because its silent author never delivered it, the author is
-  blamed. A running peer is blamed only if nothing silent or recovering explains its missing answer.
+  blamed. A device that's on and connected isn't blamed for keeping a correction, but whoever holds up
+  the original is.
 - For 2 seconds after a restart, a device is "recovering from a crash". It works as usual, but it's
   blamed for a missing answer that nothing silent explains, even one that it's waiting for itself.
-- `Held up by` names those that the devices' rows wait for. It also names a silent device if that has
-  something left to release, if anything is `not filed`, or if another device, on or not, has a filed
-  report still to release and lacks its acknowledgment of that report. A crash forgets acknowledgments.
 - The summary's `lost` includes what a disconnected device sent, but not what a silent one missed.
-  Its crashes include the script's. `--repeat` is the chance for each message that isn't lost.
+  Its crashes include the script's.
 - The counts after `holds`, in `--show messages`, are for each device in order of name.
 - A correction's line is checked from left to right, so a bad name is reported before a bad time, and
   that before missing or extra text. Of several corrections that match no single earlier report, the
   one nearest the top of the script is refused, whenever it would play.
-- A device that's on and connected isn't blamed for keeping a correction. Whoever holds up the
-  original is.
 - `not filed` rows go by device name, and then in the order made.
 - The record's counts and the count of double taps have commas, as in `1,500 standing`.
 - A kept correction gets one line in the timeline, when it's made, even if its device was down then
   and restarts without the original.
-- Texts are compared for a double tap as the script is read: a tab is a space, and spaces at either end
-  don't count. Case, and the number of spaces between words, do.
+- Spaces at either end of a text don't count towards a double tap. Case, and the number of spaces
+  between words, do.

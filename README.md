@@ -1,16 +1,58 @@
 # officials
 
-A simulated cluster of match officials' devices. Each files incident reports, and all of them release
-those reports in one agreed order, over a network that loses, delays and repeats messages and crashes
-devices. If any device goes silent, the logs wait for it, and the run says who they're waiting for.
+This program simulates the devices that the officials at a sports match use to file incident reports.
+Every device has to release those reports to its log in the same order, even if messages are lost and
+devices crash. If a device goes silent, the logs wait for it, and the run says who they're waiting for.
+
+The devices don't agree on that order by the time of day. Each has a counter, called a Lamport clock,
+which goes up with everything that it files, sends or receives. A *stamp* is a reading of that counter.
+Reports are released in order of stamp, and the author's name breaks a tie.
+
+## A first run
+A script says what happens in a match. In this one, matches/goal.txt, the referee reports a goal while
+the video assistant is out of range.
+
+    devices referee video
+    10:00  video    disconnect
+    10:01  referee  report  Goal, Rovers 9
+    10:05  video    reconnect
+
+Build the program, and play the script:
 
     stet build
+    tmp/main matches/goal.txt --loss 0 --repeat 0 --crash 0 --delay 1ms
+
+It prints a timeline, and then a summary:
+
+    10:00.000  video    is disconnected
+    10:01.000  referee  files 1/referee: Goal, Rovers 9
+    10:03.000  referee  waits for video (disconnected): 1/referee isn't acknowledged by video
+    10:05.000  video    is reconnected
+    10:05.001  video    releases 1/referee as #1
+    10:05.002  referee  releases 1/referee as #1
+
+    The run ended at 10:05.500.
+    Messages: 10 sent, 0 lost, 0 repeated. Crashes: 0.
+
+    #  stamp  author   released by  report
+    1      1  referee  2 of 2       Goal, Rovers 9
+
+    Every device released the same 1 report.
+
+`1/referee` is the report's stamp and author, and `#1` is its place in the log.
+
+## Running a match
+**A run has random faults unless you turn them off,** as `--loss 0 --repeat 0 --crash 0 --delay 1ms` did
+above. Otherwise 10% of messages are lost, 5% of the rest arrive twice, each takes up to 200ms, and a
+device has a 1% chance of crashing, for up to 5 seconds, whenever it takes one in. Time is simulated,
+and the same script, options and `--seed` always give the same run. `--help` lists the options.
+
     tmp/main matches/derby.txt
     tmp/main matches/derby.txt --seed 7 --loss 60 --crash 10 --show summary
     tmp/main matches/derby.txt --show messages
     tmp/main matches/abandoned.txt
 
-The last one never finishes, because a device doesn't come back. It ends like this:
+The last match never finishes, because a device doesn't come back. It ends like this:
 
     #  stamp  author     released by  report
     1      1  referee    3 of 3       Goal, Rovers 9
@@ -25,11 +67,10 @@ The last one never finishes, because a device doesn't come back. It ends like th
 The run would finish if every device in `Held up by` were on and connected, messages got through, and
 nothing else failed.
 
-`7/assistant` is a report's stamp and author. Time is simulated, and the same seed gives the same run.
 A run ends when nothing is left to do, or `--overtime` after the script's last event. It exits with 0
-if every report that wasn't ignored was released everywhere, 1 if any is still waiting, and 2 for a bad
-script or option. Finished or not, if any of its output can't be written, it says so on standard error
-and exits with 101, though a broken pipe ends it quietly. `--help` lists the options.
+if every report was released everywhere, apart from any double taps that it ignored. It exits with 1 if
+any is still waiting, and with 2 for a bad script or option. Finished or not, if any of its output can't
+be written, it says so on standard error and exits with 101, though a broken pipe ends it quietly.
 
 ## Scripts
 A script names the devices, and then says what happens to them. Pass `-` to read it from standard input.
@@ -41,6 +82,10 @@ A script names the devices, and then says what happens to them. Pass `-` to read
     31:00      fourth     restart
     67:00.250  assistant  disconnect
     68:00      assistant  reconnect
+
+A device that has crashed is *down*. Its official *keeps* any report that they make meanwhile, and files
+it when the device restarts. A disconnected device goes on running and filing, but what it sends is
+lost, and what arrives is missed. A device is *silent* if it's down or disconnected.
 
 A script may name from 1 to 100 devices, and one with more is refused. A name can't begin with `#`,
 so a remark after the names is refused too: a comment needs a line of its own. A `#` later in a name,
@@ -115,8 +160,21 @@ With the option, the summary has a line such as `Double taps ignored: 1.` below 
   goal in the record, since a script can't say whether the tap or the goal was meant. To keep the goal,
   withdraw the second tap, or neither.
 
+## Limits
+- Just after a device reconnects, its peers may be blamed for its silence, as `messages late or lost`.
+- `Held up by` doesn't tell a lasting crash from a brief random one. Both are shown as `down`.
+- A large cluster is slow: 100 reports on 100 devices take millions of messages. Each message is another
+  chance to crash, so at a high `--crash` it may release nothing before the run ends.
+- Two reports by one official at the very same time can't be corrected, since a correction names its
+  report by author and time. A script that tries is refused, even if one of them is a double tap.
+- A direction mark, which is common in Hebrew or Arabic text, is refused as a control character.
+- A no-break space is part of a word, and so is any other Unicode space. Two names with one between
+  them are a single device.
+- No spare can take over from a dead device, so the logs wait for it for good.
+- A script can't cut a single link. `disconnect` cuts a device off from all the others.
+
 ## The rules that a device follows
-They're in src/node.stet and src/journal.stet.
+These rules are in src/node.stet and src/journal.stet.
 
 - **Stamps.** Filing, sending and receiving each advance the Lamport clock, and receiving pushes it
   past the message's stamp. The order is by stamp and not by the time of day, so a device that has
@@ -131,8 +189,8 @@ They're in src/node.stet and src/journal.stet.
   Acknowledgments received and messages not yet sent are lost, and a restarted device asks again.
 
 ## What's proved
-These hold for any number of devices, after any sequence of filings, losses, delays, repeats and
-crashes. A device is *silent* if it's down or disconnected.
+`stet prove` proves the following for any number of devices, after any sequence of filings, losses,
+delays, repeats and crashes.
 
 **The logs** (src/guarantees.stet, and the claims in cluster.stet, node.stet and simulation.stet)
 - Any two logs are the same, or one is the start of the other.
@@ -171,9 +229,9 @@ That a run ignores just the marked lines is only tested.
   get there is only tested.
 - No message or fault makes a device's rules panic, unless a stamp or a count of messages passes 2^63.
 
-**Blame** (src/blame.stet, and src/simulation.stet for the last)
+**Blame** (src/blame.stet, and `is_complete` in src/simulation.stet)
 - If a device is on and can't release its next report, someone is always to blame. A silent peer that
-  owes it an answer always is.
+  owes it an answer always is. A device that's down waits for nobody.
 - A running device is blamed only if it owes an answer, and no device that's silent or recovering from a
   crash at that moment explains why. So it may be blamed for the silence of one that has just reconnected.
 - A run ends by blaming just those that hold up the log of a device that's on, and the silent devices
@@ -201,25 +259,27 @@ record's rows and counts, and the answer to whether a run is complete, so they d
 printed or the exit code. Outside the devices' rules, they don't rule out a panic.
 
 ## What's only tested
-- That a run releases every correction, and every report that wasn't ignored, once all devices are
-  running and messages get through.
-- That the simulation does what its timeline says. Generated matches check that each copy of a
-  message arrives once and in time, that a silent device gets nothing in or out, that stamps follow
-  Lamport's rules, and that a release follows acknowledgments received since the last crash.
-- When a wait is announced, the reasons given for it, and that an unfinished run always blames someone.
-- That an unfinished run finishes once just the devices in `Held up by` are brought back.
-- That a device counts as recovering for 2 seconds after each restart, so that a perfect network isn't
-  blamed for a crash.
-- That a report or an amendment carries the time of its line in the script.
-- That kept reports and corrections are each filed once, as soon as they can be and in the order made.
-- That corrections and the record have no effect on a run that uses neither.
-- That a double tap leaves only its line in the timeline and its count in the summary. Generated matches
-  are compared with runs of the same scripts with the double taps struck out.
-- That a run without `--double-tap` files both taps, and says nothing of double taps.
-- When a run ends.
-- That each option has its own effect, at about the rate that was asked for.
-- Reading a script, the exit code, and what's printed. The record, the summary's reports, and its
-  counts of messages and crashes are compared with the timeline.
-- That a run says when its output is full, closed or cut short (test/lost_output.sh).
-- Large runs: 100,000 reports, 100,000 lines of which half are corrections, 100,000 reports of which
-  half are double taps, 100 devices, and a day of silence (test/long_match.sh).
+`stet test --scripts` checks the following on examples and on generated matches, but none of it is proved.
+
+- A run releases every correction, and every report that wasn't ignored, once all devices are running
+  and messages get through.
+- The simulation does what its timeline says. Each copy of a message arrives once and in time, a silent
+  device gets nothing in or out, stamps follow Lamport's rules, and a release follows acknowledgments
+  that were received since the last crash.
+- A wait is announced on time and with the right reasons, and an unfinished run always blames someone.
+- An unfinished run finishes once just the devices in `Held up by` are brought back.
+- A device counts as recovering for 2 seconds after each restart, so a perfect network isn't blamed for
+  a crash.
+- A report or an amendment carries the time of its line in the script.
+- Kept reports and corrections are each filed once, as soon as they can be and in the order made.
+- `--record` adds the record to the output, and changes nothing else.
+- A double tap leaves only its line in the timeline and its count in the summary. Generated matches are
+  compared with runs of the same scripts with the double taps struck out.
+- A run without `--double-tap` files both taps, and says nothing of double taps.
+- A run ends when it should, and the same seed gives the same run.
+- Each option has its own effect, at about the rate that was asked for.
+- Scripts are read, and exit codes and output are given, as this page says. The record, the summary's
+  reports, and its counts of messages and crashes are compared with the timeline.
+- A run says when its output is full, closed or cut short (test/lost_output.sh).
+- Large runs work (test/long_match.sh). They have 100,000 reports, 100,000 lines of which half are
+  corrections, 100,000 reports of which half are double taps, 100 devices, or a day of silence.

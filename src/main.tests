@@ -4,7 +4,15 @@ import server/scenarios
 import ./end_to_end/command { finished, officials }
 import ./match_time
 
+const readme: Str = embed "../README.md"
+const goal: Str = embed "../matches/goal.txt"
+
 with scenarios
+
+// Indents a text as README.md does its samples.
+fn as_sample(text: Str) -> Text {
+  text.lines().map(line => if line.is_empty() { copy "" } else { "    {line}" }).join("\n")
+}
 
 // Returns all that's printed for 600 reports, a second apart, on two devices.
 fn busy_match(options: Str) -> Text {
@@ -26,6 +34,14 @@ fn gaps_between(output: Str, start: Str, end: Str) -> List<Int> {
   }
 
   gaps.keys().sorted()
+}
+
+test "the README's first run is as shown" {
+  arguments = "goal.txt --loss 0 --repeat 0 --crash 0 --delay 1ms"
+  run = officials(arguments)
+  expect run.exit_code == 0 and run.stdout.ends_with("the same 1 report.\n")
+  expect readme.contains(as_sample(goal)) and readme.contains("tmp/main matches/{arguments}\n")
+  expect readme.contains(as_sample(run.stdout))
 }
 
 test "the sample matches end as the README says" (seed: u8) {
